@@ -1,0 +1,37 @@
+import random
+
+fn sample_load() -> Load { tidy_load(6, 4, 3) else panic("a cart may carry this") }
+
+test "a load is worth the prices of its goods" {
+  load = sample_load()
+  expect (load.count(:cheese), load.count(:goose), load.count(:barrel)) == (6, 4, 3)
+  expect load.worth() == 18 + 28 + 36
+}
+
+test "no cart carries a load that's too sparse, too full, too cheap or too dear" {
+  expect tidy_load(4, 4, 4) is none
+  expect tidy_load(7, 7, 5) is none
+  expect tidy_load(7, 3, 2) is none
+  expect tidy_load(2, 6, 7) is none
+}
+
+test "there are many mixes of goods, and no two are the same" {
+  loads = all_loads()
+  expect loads.size > 50
+  expect loads.all(load => loads.count(other => other.has_same_goods(load)) == 1)
+}
+
+test "swapping two goods isn't enough to disguise a load" {
+  load = sample_load()
+  var places = load.places
+  places.swap(0, 14)
+  expect not Load { places }.looks_unlike(load)
+}
+
+test "a rearranged load has the same goods in other places" (seed: u32) {
+  var rng = random.new(seed)
+  load = sample_load()
+  moved = load.rearranged(edit rng)
+  expect (moved.count(:cheese), moved.count(:goose), moved.count(:barrel)) == (6, 4, 3)
+  expect moved.places != load.places
+}
