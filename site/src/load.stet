@@ -46,8 +46,12 @@ pub fn Load.has_same_goods(self, other: Load) -> Bool {
 
 // Whether more than half of the places hold something different.
 pub fn Load.looks_unlike(self, other: Load) -> Bool {
+  claim if result { @places != other.places }
+
   var changed = 0
   for at in 0..place_count {
+    invariant if @places == other.places { changed == 0 }
+
     if @places[at] != other.places[at] { changed += 1 }
   }
 

@@ -1,0 +1,123 @@
+// A day's traffic: which carts cross, in what order, and what the troll shouts at each.
+//
+// Every load crosses once in the morning and once in the afternoon.
+import random { Rng }
+
+import ./load { Load, all_loads }
+import ./wheel { HighNumber, LowNumber }
+
+pub const pair_count = 6
+pub const cart_count = 2 * pair_count
+pub const fewest_between = 3
+
+// A cart's place in the day's order, counted from 0.
+pub type Turn = Int where 0 <= it < cart_count
+
+pub data Cart { load: Load, number: Int }
+
+pub fn Cart.is_high(self) -> Bool { @number > @load.worth() }
+
+pub fn Cart.is_low(self) -> Bool { @number < @load.worth() }
+
+pub type Pair { pub readonly first: Cart, pub readonly second: Cart }
+  claim @second.load.has_same_goods(@first.load)
+  claim @first.load.worth() == @second.load.worth()
+  claim @second.load.looks_unlike(@first.load)
+  claim (@first.is_high() and @second.is_low()) or (@first.is_low() and @second.is_high())
+
+// `pairs` is in the morning's order, and `returns` says which of them comes back at each turn of
+// the afternoon.
+pub type Day { pub readonly pairs: List<Pair>, returns: List<Int> }
+  claim @pairs.size == pair_count
+  claim is_permutation(@returns, range_list(0, pair_count))
+  claim every at, pair in @returns { pair_count + at - pair - 1 >= fewest_between }
+  // The high number comes first for just half of the pairs.
+  claim 2 * @pairs.count(pair => pair.first.is_high()) == pair_count
+
+pub fn Day.cart(self, turn: Turn) -> Cart {
+  if turn < pair_count { @pairs[turn].first } else { @pairs[@returns[turn - pair_count]].second }
+}
+
+// When the other cart with this one's goods crosses.
+pub fn Day.twin_of(self, turn: Turn) -> Turn {
+  if turn >= pair_count { return @returns[turn - pair_count] }
+  pair_count + (@returns.find(turn) else panic("every load returns"))
+}
+
+// The brief's rules, for any cart that a player meets.
+pub proof fn every_cart_has_a_twin(day: Day, turn: Turn) {
+  spec twin_turn = day.twin_of(turn)
+  spec cart = day.cart(turn)
+  spec twin = day.cart(twin_turn)
+  claim day.twin_of(twin_turn) == turn
+  claim (twin_turn - turn).abs() - 1 >= 3
+  claim every good: load.Good { cart.load.count(good) == twin.load.count(good) }
+  claim cart.load.worth() == twin.load.worth()
+  claim cart.load.places != twin.load.places
+  claim min(cart.number, twin.number) < cart.load.worth() < max(cart.number, twin.number)
+}
+
+// The same seed always gives the same day, which is how a day is saved and shared.
+pub fn deal(seed: u32) -> Day {
+  var rng = random.new(seed)
+  Day { pairs: deal_pairs(edit rng), returns: deal_returns(edit rng) }
+}
+
+fn deal_pairs(edit rng: Rng) -> List<Pair> {
+  claim result.size == pair_count
+  claim 2 * result.count(pair => pair.first.is_high()) == pair_count
+
+  loads = rng.sample(all_loads(), pair_count)
+  lows = shuffled(wheel.low_numbers, edit rng)
+  highs = shuffled(wheel.high_numbers, edit rng)
+  var pairs = List<Pair>()
+  for at in 0..pair_count {
+    invariant pairs.size == at and pairs.count(pair => pair.first.is_high()) == (at + 1) / 2
+
+    pairs.push(deal_pair(loads[at], lows[at], highs[at], at % 2 == 0, edit rng))
+  }
+
+  rng.shuffle(edit pairs)
+  pairs
+}
+
+fn deal_pair(
+  goods: Load,
+  low: LowNumber,
+  high: HighNumber,
+  is_high_first: Bool,
+  edit rng: Rng,
+) -> Pair {
+  claim result.first.is_high() == is_high_first
+
+  morning = goods.rearranged(edit rng)
+  afternoon = morning.rearranged(edit rng)
+  Pair {
+    first: Cart { load: morning, number: if is_high_first { high } else { low } },
+    second: Cart { load: afternoon, number: if is_high_first { low } else { high } },
+  }
+}
+
+// Shuffles until no load comes back too soon, which about one order in four manages.
+fn deal_returns(edit rng: Rng) -> List<Int> {
+  claim is_permutation(result, range_list(0, pair_count))
+  claim every at, pair in result { pair_count + at - pair - 1 >= fewest_between }
+
+  loop {
+    returns = shuffled(List.filled_by(pair_count, at => at), edit rng)
+    if are_spaced_out(returns) { return returns }
+  }
+}
+
+fn are_spaced_out(returns: [Int]) -> Bool {
+  for at, pair in returns {
+    if pair_count + at <= pair + fewest_between { return false }
+  }
+
+  true
+}
+
+fn shuffled<T: Owned>(take items: List<T>, edit rng: Rng) -> List<T> {
+  rng.shuffle(edit items)
+  items
+}

@@ -1,0 +1,42 @@
+fn carts_of(day: Day) -> List<Cart> { List.filled_by(cart_count, turn => day.cart(turn)) }
+
+// This finds the twins by their goods alone, as a player would have to.
+test "each load crosses just twice, with three or more carts between" (seed: u32) {
+  day = deal(seed)
+  carts = carts_of(day)
+  for turn, cart in carts {
+    expect carts.count(other => other.load.has_same_goods(cart.load)) == 2
+    twin = day.twin_of(turn)
+    expect carts[twin].load.has_same_goods(cart.load)
+    expect (twin - turn).abs() >= 4
+  }
+}
+
+test "each number on the wheel comes up once a day" (seed: u32) {
+  numbers = carts_of(deal(seed)).map(cart => cart.number)
+  expect numbers.sorted() == [26, 31, 37, 44, 52, 58, 142, 148, 156, 163, 169, 174]
+}
+
+test "a high number tells you nothing about a load's worth, or about the time of day" {
+  var worth_when_high = 0, worth_when_low = 0, high_openings = 0
+  for seed in 0..400 {
+    cart = deal(u32(seed)).cart(0)
+    if cart.is_high() {
+      high_openings += 1
+      worth_when_high += cart.load.worth()
+    } else {
+      worth_when_low += cart.load.worth()
+    }
+  }
+
+  expect 170 <= high_openings <= 230
+  expect (worth_when_high / high_openings - worth_when_low / (400 - high_openings)).abs() <= 5
+}
+
+// Saved days and shared links hold only a seed, so dealing differently would rewrite them.
+test "a seed always deals the same day" {
+  carts = carts_of(deal(1))
+  expect carts.map(cart => cart.number) == [44, 163, 58, 169, 37, 142, 148, 31, 156, 26, 52, 174]
+  expect carts.map(cart => cart.load.worth())
+    == [130, 96, 112, 118, 115, 99, 112, 118, 130, 96, 99, 115]
+}
