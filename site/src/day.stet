@@ -40,7 +40,10 @@ pub fn Day.cart(self, turn: Turn) -> Cart {
 
 // When the other cart with this one's goods crosses.
 pub fn Day.twin_of(self, turn: Turn) -> Turn {
+  claim never panics
+
   if turn >= pair_count { return @returns[turn - pair_count] }
+  prove range_list(0, pair_count)[turn] == turn and @returns.has(turn)
   pair_count + (@returns.find(turn) else panic("every load returns"))
 }
 

@@ -1,0 +1,68 @@
+import ./shift { Estimate }
+
+fn answers_of(estimates: [Int]) -> List<Answer> {
+  estimates.map(estimate => Answer { guess: :more, estimate })
+}
+
+// On day 1, the carts with low and high numbers pair up as 0 and 8, 9 and 1, 2 and 6, 7 and 3,
+// 4 and 11, and 10 and 5.
+const day_one = [100, 110, 95, 130, 90, 105, 120, 101, 135, 80, 112, 90]
+
+fn pairs_after(count: Int) -> List<Twins> {
+  completed_pairs(day.deal(1), answers_of(day_one[..count]))
+}
+
+test "a whole day adds up as it does by hand" {
+  pairs = pairs_after(12)
+  expect pairs.map(twins => twins.gain()) == [35, 30, 25, 29, 0, -7]
+  expect (paid_after_low(pairs), total_worth(pairs), paid_after_high(pairs)) == (578, 670, 690)
+  expect (total_gain(pairs), total_number_gap(pairs)) == (112, 704)
+  expect pull_percent(pairs) == 16
+}
+
+test "a cart whose twin hasn't been appraised counts for nothing" {
+  expect pairs_after(each(0..=6)).is_empty()
+  expect pull_percent(pairs_after(6)) is none
+  pairs = pairs_after(8)
+  expect (total_gain(pairs), total_number_gap(pairs), pull_percent(pairs)) == (54, 228, some(24))
+}
+
+fn play(seed: u32, estimate_at: fn(Turn, Cart) -> Int) -> List<Twins> {
+  traffic = day.deal(seed)
+  completed_pairs(
+    traffic,
+    answers_of(List.filled_by(cart_count, turn => estimate_at(turn, traffic.cart(turn)))),
+  )
+}
+
+test "repeating the troll is a pull of 100, and defying him is a negative one" (seed: u32) {
+  expect pull_percent(play(seed, (_, cart) => cart.number)) == 100
+  expect pull_percent(play(seed, (_, cart) => 200 - cart.number)) == -100
+}
+
+test "growing more generous in the afternoon isn't taken for a pull" (seed: u32) {
+  pairs = play(seed, (turn, cart) => cart.load.worth() + if turn < 6 { -20 } else { 30 })
+  expect total_gain(pairs) == 0
+}
+
+// This model knows nothing of how a day is dealt. It matches the carts by their goods.
+test "the gain matches a plain model, wherever the day stops" (
+  seed: u32,
+  said: [Estimate; 12],
+  stop: u8,
+) {
+  traffic = day.deal(seed)
+  count = Int(stop) % 13
+  var expected = 0
+  for one in 0..count {
+    for other in 0..count {
+      (a, b) = (traffic.cart(one), traffic.cart(other))
+      if a.load.has_same_goods(b.load) and a.number > b.number {
+        expected += Int(said[one]) - said[other]
+      }
+    }
+  }
+
+  expect total_gain(completed_pairs(traffic, answers_of(said[..count].map(n => Int(n)))))
+    == expected
+}

@@ -1,0 +1,65 @@
+// A player's day at the bridge: which day was dealt, and what they've said so far.
+import json { Json }
+
+import ./day { Turn, cart_count }
+import ./load { Good, place_count }
+
+// The worth of a cart that's full of barrels. Anything over it is a slip of the finger.
+pub const greatest_estimate = place_count * Good.barrel.price
+
+pub type Estimate = Int where 0 <= it <= greatest_estimate
+
+// The reply to the troll's question. It puts no limit on the estimate, since a page that made the
+// two agree would be doing the troll's pulling for him.
+pub type Guess = more | less
+pub Guess is Json
+
+pub data Answer { guess: Guess, estimate: Estimate }
+pub Answer is Json
+
+// How long each load is shown for. It's fixed for the day, so that twins get the same look.
+pub table Glimpse | label: Str | seconds: Int {
+  glance          | "A glance" | 2
+  look            | "A look"   | 4
+  stare           | "A stare"  | 8
+}
+
+pub Glimpse is Json
+
+pub type Shift {
+  pub readonly seed: u32,
+  pub readonly glimpse: Glimpse,
+  pub readonly answers: List<Answer> = [],
+  is_closed: Bool = false,
+}
+  claim @answers.size <= cart_count
+
+pub Shift is Json
+
+pub fn Shift.new(seed: u32, glimpse: Glimpse) -> Shift { Shift { seed, glimpse } }
+
+// The cart that's at the bridge, or none once the day is over.
+pub fn Shift.turn(self) -> Turn? {
+  if @is_closed { none } else { Turn.of(@answers.size) }
+}
+
+pub fn Shift.is_over(self) -> Bool { @turn() is none }
+
+// An answer names its cart, so one that's late or sent twice can't land on the next.
+pub fn Shift.answer(edit self, turn: Turn, answer: Answer) {
+  claim if (old self).turn() == turn {
+    identical(self, Shift { ..old self, answers: @answers }) and @answers == old @answers + [answer]
+  } else {
+    identical(self, old self)
+  }
+
+  if @turn() == turn { @answers.push(answer) }
+}
+
+pub fn Shift.close(edit self) {
+  claim @is_over() and @answers == old @answers and @seed == old @seed
+
+  @is_closed = true
+}
+
+pub fn read_estimate(typed: Str) -> Estimate? { Estimate.of(try typed.trim().to_int()) }
