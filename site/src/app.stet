@@ -1,4 +1,6 @@
 import ./art/scenery { Bridge, Valley }
+import ./art/spinner { Spinner }
+import ./art/troll { Troll }
 import ./art/wagon { Donkey, Wagon }
 import ./rules/day
 
@@ -12,6 +14,8 @@ view Page() {
         <Wagon turn={0} load={day.deal(1).cart(0).load} is_open={true}/>
         <Donkey/>
       </g>
+      <g transform="translate(684 250)"><Spinner degrees={0}/></g>
+      <g transform="translate(884 412)"><Troll mood={:calm}/></g>
     </svg>
   </main>
 }
