@@ -1,21 +1,23 @@
-import ./art/scenery { Bridge, Valley }
-import ./art/spinner { Spinner }
-import ./art/troll { Troll }
-import ./art/wagon { Donkey, Wagon }
-import ./rules/day
+import ./crossing { Crossing }
+import ./rules/day { cart_count }
+import ./rules/shift { Shift }
+
+var today = Shift(1, :look)
 
 view Page() {
-  <main>
-    <h1>"The Troll's Opening Number"</h1>
-    <svg viewBox="0 0 1000 520" role="img" aria-label="A cart on a toll bridge">
-      <Valley/>
-      <Bridge/>
-      <g transform="translate(26 112)">
-        <Wagon turn={0} load={day.deal(1).cart(0).load} is_open={true}/>
-        <Donkey/>
-      </g>
-      <g transform="translate(684 250)"><Spinner degrees={0}/></g>
-      <g transform="translate(884 412)"><Troll mood={:calm}/></g>
-    </svg>
+  <main class="light">
+    if @today.turn() is some(turn) {
+      <header class="bar">
+        <h1>"The Troll's Opening Number"</h1>
+        <p class="progress">"Cart {turn + 1} of {cart_count}"</p>
+      </header>
+      <Crossing
+        key={turn}
+        traffic={day.deal(@today.seed)}
+        turn={turn}
+        glimpse={@today.glimpse}
+        on.answer={@today.answer(turn, value)}
+      />
+    }
   </main>
 }

@@ -1,0 +1,75 @@
+// The whole picture: a cart at the bridge, and the troll at his wheel.
+import ../rules/day { Day, Turn }
+import ../rules/load { Load }
+import ../rules/stage { Stage }
+import ../rules/wheel
+import ./scenery { Bridge, Valley }
+import ./spinner { Spinner }
+import ./troll { Troll }
+import ./wagon { Donkey, Wagon }
+
+pub view Scene(traffic: Day, turn: Turn, stage: Stage) {
+  live cart = traffic.cart(turn)
+  live spins = if stage.is_spun() { turn + 1 } else { turn }
+  live degrees = if @spins == 0 {
+    0
+  } else {
+    wheel.degrees_after(@spins, traffic.cart(@spins - 1).number)
+  }
+
+  live label = if stage is :glimpsing {
+    describe(@cart.load)
+  } else {
+    "A covered cart waits by the troll and his wheel."
+  }
+
+  <svg
+    class="scene"
+    viewBox="0 0 1000 520"
+    preserveAspectRatio="xMinYMid slice"
+    role="img"
+    aria-label={@label}
+  >
+    <g
+      class="camera"
+      class.on-troll={stage.is_spun()}
+      class.returning={stage is :arriving and turn > 0}
+    >
+      <Valley/>
+      <Bridge/>
+      if stage is :arriving and turn > 0 {
+        <g class="traffic rolling leaving">
+          <Wagon turn={turn - 1} load={traffic.cart(turn - 1).load} is_open={false}/>
+          <Donkey/>
+        </g>
+      }
+      <g class="traffic" class.rolling={stage is :arriving}>
+        <Wagon turn={turn} load={@cart.load} is_open={stage is :glimpsing}/>
+        <Donkey/>
+      </g>
+      <g transform="translate(684 250)"><Spinner degrees={@degrees}/></g>
+      <g transform="translate(884 412)">
+        <Troll
+          mood={if stage.is_shouted() { :shouting } else { :calm }}
+          is_spinning={stage is :spinning}
+        />
+      </g>
+      if stage.is_shouted() { <Shout words={"{@cart.number}!"}/> }
+    </g>
+  </svg>
+}
+
+// The goods are named in the order that they lie, since a tally would give the sum away.
+fn describe(load: Load) -> Text {
+  names = load.places.filter_map(place => place.map(good => Text(good.singular)))
+  "On the cart: {names.join(", ")}."
+}
+
+view Shout(words: Str) {
+  <g transform="translate(690 68)">
+    <g class="shout">
+      <path d="M -132 -6 L -108 -20 L -120 -46 L -76 -42 L -56 -62 L -22 -48 L 8 -64 L 34 -48 L 72 -60 L 86 -38 L 126 -38 L 112 -12 L 134 8 L 106 22 L 132 88 L 72 44 L 44 58 L 16 46 L -18 58 L -44 44 L -88 54 L -94 30 L -128 24 L -112 8 Z"/>
+      <text y="26">{words}</text>
+    </g>
+  </g>
+}

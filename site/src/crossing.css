@@ -1,0 +1,59 @@
+.desk {
+  display: grid;
+  grid-template-columns: auto 1fr;
+}
+
+.prompt, .question, form {
+  display: grid;
+  grid-template-columns: 100%;
+  align-content: start;
+  justify-items: center;
+  gap: 0.6rem;
+  max-width: none;
+  outline: none;
+  text-align: center;
+}
+
+.prompt {
+  min-height: 9.25rem;
+  padding: 1.25rem 1rem 0;
+}
+
+.speech {
+  font-size: 1.35rem;
+  line-height: 1.35;
+}
+
+.speech b { color: var(--high) }
+
+.row { flex-wrap: nowrap }
+
+.question button { min-width: 8rem }
+
+input {
+  width: 7.5rem;
+  height: 3rem;
+  font-size: 1.4rem;
+  text-align: center;
+}
+
+.danger { margin-top: -0.3rem; font-size: 0.9rem }
+
+.fuse {
+  width: min(22rem, 80%);
+  height: 0.75rem;
+  margin-top: 1rem;
+  border-radius: 1rem;
+  background: var(--primary);
+  animation: burn linear forwards;
+}
+
+@keyframes burn {
+  to { scale: 0 1 }
+}
+
+@media (max-width: 640px) {
+  .desk { grid-template-columns: 100% }
+  .prompt { min-height: 10.5rem; padding-top: 1rem }
+  .speech { font-size: 1.15rem }
+}

@@ -1,0 +1,143 @@
+// One cart's crossing, from its arrival to the player's estimate.
+import widgets/shortcuts { Command, KeyCaps }
+
+import ./art/scene { Scene }
+import ./prices { PriceBoard }
+import ./rules/day { Day, Turn }
+import ./rules/shift { Answer, Estimate, Glimpse, Guess, greatest_estimate, read_estimate }
+import ./rules/stage { Stage }
+
+// The troll says the same whatever the wheel will show, so only his number can sway anyone.
+const patter: List<Text> = [
+  "Halt! Nobody crosses my bridge unvalued.",
+  "Another! Look sharp, appraiser.",
+  "I never look in the carts myself. Spoils the fun.",
+  "My grandmother carved this wheel. With her teeth.",
+  "Mind the geese. They bite harder than I do.",
+  "I had a goat problem once. We don't discuss it.",
+  "Lunch is over. It was moss. Next cart!",
+  "Counting is for people with no wheel.",
+  "Is that the cheese, or is it me?",
+  "Three hundred years, and not one thank-you.",
+  "Nearly sundown. My feet have gone to stone.",
+  "Last cart! Then we'll have a look at the books.",
+]
+
+pub view Crossing(traffic: Day, turn: Turn, glimpse: Glimpse, on.answer: Answer) {
+  var stage = Stage.arriving
+  live number = traffic.cart(turn).number
+
+  task move_on {
+    restart on @stage
+
+    (time, next) = @stage.ending(glimpse) else return
+    await sleep(time)
+    @stage = next
+  }
+
+  // A glimpse that runs out behind another tab was never had, so it's offered again.
+  task save_glimpse {
+    run while @stage is :glimpsing
+
+    await Window.wait_for(["visibilitychange"])
+    @stage = :covered
+  }
+
+  <div class="booth">
+    <Scene traffic={traffic} turn={turn} stage={@stage}/>
+    <div class="desk">
+      <PriceBoard/>
+      <div class="prompt">
+        match @stage {
+          :arriving | :covered => {
+            <p class="speech">"“{patter[turn]}”"</p>
+            if @stage is :covered {
+              <button class="primary" autofocus on.click={@stage = :glimpsing}>
+                "Lift the tarp"
+              </button>
+            }
+          }
+          :glimpsing => {
+            <p class="speech">"Quick! What's it all worth?"</p>
+            <div class="fuse" style.animation-duration="{glimpse.seconds}s"></div>
+          }
+          :spinning => <p class="speech">"The troll spins his wheel…"</p>
+          :asking => <Question number={@number} on.guess={@stage = :estimating(value)}/>
+          :estimating(guess) => <EstimateForm
+            number={@number}
+            guess={guess}
+            on.estimate={on.answer(Answer { guess, estimate: value })}
+          />
+        }
+      </div>
+    </div>
+  </div>
+}
+
+// Neither button starts with the focus, or a stray Enter would answer for the player.
+view Question(number: Int, on.guess: Guess) {
+  var listener = shortcuts.Listener()
+  live choices = [
+    Command { id: Guess.less, label: "Less", keys: "down" },
+    Command { id: Guess.more, label: "More", keys: "up" },
+  ]
+
+  <div
+    class="question"
+    role="group"
+    aria-labelledby="question"
+    tabindex="-1"
+    autofocus
+    on.keydown={if @listener.press(event, @choices) is some(guess) { on.guess(guess) }}
+  >
+    <p id="question" class="speech">
+      "“Is it worth more or less than " <b>"{number}"</b> " coins?”"
+    </p>
+    <div class="row">
+      for choice in @choices key choice.label {
+        <button class="primary" aria-label={choice.label} on.click={on.guess(choice.id)}>
+          {choice.label}
+          <span class="wide-only"><KeyCaps keys={choice.keys}/></span>
+        </button>
+      }
+    </div>
+  </div>
+}
+
+// The field starts empty, since a slider or a suggestion would be a second opening number.
+view EstimateForm(number: Int, guess: Guess, on.estimate: Estimate) {
+  var typed = ""
+  var is_refused = false
+
+  fn submit() {
+    if read_estimate(@typed) is some(estimate) {
+      on.estimate(estimate)
+    } else {
+      @is_refused = true
+      Window.focus("estimate")
+    }
+  }
+
+  <form on.submit={submit()}>
+    <p class="speech">"“So, {guess.name} than " <b>"{number}"</b> ". Then what is it worth?”"</p>
+    <div class="row">
+      <input
+        id="estimate"
+        aria-label="Your estimate, in coins"
+        aria-invalid={@is_refused}
+        placeholder="coins"
+        inputmode="numeric"
+        autocomplete="off"
+        autofocus
+        value={edit @typed}
+        on.input={@is_refused = false}
+      />
+      <button class="primary">"Write it down"</button>
+    </div>
+    if @is_refused {
+      <p class="danger" role="alert">
+        "Give a whole number of coins. No cart could hold more than {greatest_estimate}."
+      </p>
+    }
+  </form>
+}

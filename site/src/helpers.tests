@@ -1,0 +1,27 @@
+import test_tabs { BrowserTab, open_tab, wait }
+
+// Opens day 1, whose carts are listed in rules/day.tests.
+pub fn start_day() -> BrowserTab { open_tab("/") }
+
+pub fn lift_tarp(tab: BrowserTab) {
+  wait(1200ms)
+  tab.click("Lift the tarp")
+}
+
+pub fn wait_for_question(tab: BrowserTab) {
+  lift_tarp(tab)
+  wait(6s)
+}
+
+pub fn write_down(tab: BrowserTab, typed: Str) {
+  tab.type("Your estimate, in coins", typed)
+  tab.click("Write it down")
+}
+
+pub fn appraise(tab: BrowserTab, estimates: [Int]) {
+  for estimate in estimates {
+    wait_for_question(tab)
+    tab.click("More")
+    write_down(tab, "{estimate}")
+  }
+}
