@@ -27,6 +27,7 @@ main {
   max-width: 100%;
   margin: 0 auto;
   padding: 0 0.75rem 0.75rem;
+  background: none;
 }
 
 .bar {
@@ -38,13 +39,36 @@ main {
   color: var(--paper);
 }
 
-.bar h1 { margin-inline-end: auto; font-size: 1.4rem }
+.bar h1 { margin: 0 auto 0 0; font-size: clamp(1.15rem, 4vw, 1.5rem) }
+
+.progress { display: flex; align-items: center; gap: 0.75rem; margin: 0 }
+
+.pips i {
+  display: inline-block;
+  width: 0.7rem;
+  height: 0.7rem;
+  margin-inline-end: 0.25rem;
+  border: 1.5px solid #6f8784;
+  border-radius: 50%;
+}
+
+.pips .done { border-color: var(--gold); background: var(--gold) }
+.pips .now { border-color: var(--gold) }
 
 .booth {
   overflow: hidden;
   border-radius: 16px;
   background: var(--paper);
   box-shadow: 0 12px 40px #0007;
+}
+
+.desk {
+  display: grid;
+  grid-template-columns: auto 1fr;
+}
+
+@media (max-width: 640px) {
+  .desk { grid-template-columns: 100% }
 }
 
 button.primary {

@@ -1,23 +1,38 @@
 import ./crossing { Crossing }
-import ./rules/day { cart_count }
-import ./rules/shift { Shift }
-
-var today = Shift(1, :look)
+import ./game
+import ./rules/day { Turn, cart_count }
+import ./welcome { Welcome }
 
 view Page() {
   <main class="light">
-    if @today.turn() is some(turn) {
-      <header class="bar">
-        <h1>"The Troll's Opening Number"</h1>
-        <p class="progress">"Cart {turn + 1} of {cart_count}"</p>
-      </header>
+    if game.days.last() is some(today) and today.turn() is some(turn) {
+      <Bar><Progress turn={turn}/></Bar>
       <Crossing
-        key={turn}
-        traffic={day.deal(@today.seed)}
+        key="{today.seed}-{turn}"
+        traffic={day.deal(today.seed)}
         turn={turn}
-        glimpse={@today.glimpse}
-        on.answer={@today.answer(turn, value)}
+        glimpse={today.glimpse}
+        on.answer={game.answer(today.seed, turn, value)}
       />
+    } else {
+      <Bar></Bar>
+      <Welcome/>
     }
   </main>
+}
+
+view Bar(children: view()) {
+  <header class="bar">
+    <h1>"The Troll's Opening Number"</h1>
+    children()
+  </header>
+}
+
+view Progress(turn: Turn) {
+  <p class="progress" role="status">
+    "Cart {turn + 1} of {cart_count}"
+    <span class="pips wide-only">
+      for at in 0..cart_count { <i class.done={at < turn} class.now={at == turn}></i> }
+    </span>
+  </p>
 }

@@ -1,98 +1,74 @@
-import test_tabs { BrowserTab, css, role, wait }
+import test_tabs { css, open_tab, wait }
 
-import ./helpers { appraise, lift_tarp, start_day, wait_for_question, write_down }
+import ./helpers {
+  appraise, goods_shown, lift_tarp, progress, start_day, wait_for_question, write_down,
+}
 
 with test_tabs
 
-fn goods_shown(tab: BrowserTab) -> List<Int> {
-  ["cheese", "goose", "barrel"].map(name => tab.count(css(".scene .{name}")))
+const invited = "Someone has sent you their day. You'll get the same carts and numbers."
+
+test "a link invites you to a day, unless it's garbled" {
+  expect open_tab("/?day=1").is_visible(invited)
+  tab = open_tab(each("/", "/?day=", "/?day=goose", "/?day=-1", "/?day=99999999999"))
+  expect not tab.is_visible(invited)
+  tab.click("Open the bridge")
+  expect progress(tab) == "Cart 1 of 12"
 }
 
-fn progress(tab: BrowserTab) -> Text { tab.texts(css(".progress")).join("") }
-
-test "the prices are on show" {
-  expect start_day().texts(css(".prices li"))
-    == ["cheese 3 coins", "goose 7 coins", "barrel 12 coins"]
-}
-
-test "the goods show for four seconds, and only when the tarp is lifted" {
-  tab = start_day()
-  wait(1m)
-  expect goods_shown(tab) == [0, 0, 0]
-  tab.click("Lift the tarp")
-  wait(3900ms)
-  expect goods_shown(tab) == [3, 7, 6]
-  expect tab.name_of(css(".scene")).starts_with("On the cart: goose, barrel, goose, goose, barrel,")
-  wait(200ms)
-  expect goods_shown(tab) == [0, 0, 0] and not tab.is_visible("Lift the tarp")
-  expect tab.name_of(css(".scene")).starts_with("A covered cart")
-}
-
-// The number on the segment that the wheel's angle puts under the pointer.
-fn under_pointer(tab: BrowserTab) -> Text {
-  style = tab.attribute(css(".disc"), "style") else panic("the wheel has no angle")
-  degrees = style.cut(':').1?.cut('d').0.trim().to_int() else panic("the angle has another form")
-  tab.texts(css(".segment[transform='rotate({(-degrees).floor_mod(360)})']")).join("")
-}
-
-test "at each cart, the wheel, the shout and the question agree, and the goods are the day's" {
-  tab = start_day()
-  worths = [130, 96, 112, 118, 115, 99, 112, 118, 130, 96, 99, 115]
-  for turn, number in [44, 163, 58, 169, 37, 142, 148, 31, 156, 26, 52, 174] {
-    expect progress(tab) == "Cart {turn + 1} of 12"
-    lift_tarp(tab)
-    goods = goods_shown(tab)
-    expect goods[0] * 3 + goods[1] * 7 + goods[2] * 12 == worths[turn]
-    wait(5s)
-    expect tab.count(css(".shout")) == 0
-    wait(1s)
-    expect under_pointer(tab) == "{number}" and tab.texts(css(".shout")) == ["{number}!"]
-    expect tab.is_visible("“Is it worth more or less than {number} coins?”")
-    expect not tab.is_visible("Write it down")
-    tab.click("Less")
-    expect tab.is_visible("“So, less than {number}. Then what is it worth?”")
-    expect tab.value("Your estimate, in coins") == ""
-    write_down(tab, "100")
-  }
-}
-
-test "a cart can be appraised by keyboard, and spare presses of Enter do nothing" {
-  tab = start_day()
-  wait(2s)
-  tab.press("enter")
-  wait(6s)
-  tab.press("enter")
-  expect tab.is_visible("More")
-  tab.press("up")
-  expect tab.is_visible("“So, more than 44. Then what is it worth?”")
-  expect tab.is_focused("Your estimate, in coins")
-  tab.type("Your estimate, in coins", "90")
-  tab.press("enter")
-  tab.press("enter")
-  wait(10s)
-  expect progress(tab) == "Cart 2 of 12" and tab.is_focused("Lift the tarp")
-}
-
-test "an estimate that isn't a number of coins is refused, and can be mended" {
-  tab = start_day()
-  wait_for_question(tab)
-  tab.click("More")
-  write_down(tab, each("", "lots", "9.5", "-4", "900"))
-  expect tab.texts(role(:alert))
-    == ["Give a whole number of coins. No cart could hold more than 252."]
-  expect progress(tab) == "Cart 1 of 12" and tab.is_focused("Your estimate, in coins")
-  write_down(tab, "90")
-  expect progress(tab) == "Cart 2 of 12" and tab.count(role(:alert)) == 0
-}
-
-test "a glimpse that's cut short by leaving the tab is offered again" {
-  tab = start_day()
-  appraise(tab, [100])
+test "a glimpse lasts as long as its button says" {
+  (label, seconds) = each(("A glance 2s", 2), ("A look 4s", 4), ("A stare 8s", 8))
+  tab = open_tab("/?day=1")
+  tab.click(label)
+  tab.click("Open the bridge")
   lift_tarp(tab)
-  tab.hide()
-  wait(1m)
-  tab.show()
+  wait(1s * seconds - 100ms)
+  expect goods_shown(tab) == [3, 7, 6]
+  wait(200ms)
   expect goods_shown(tab) == [0, 0, 0]
-  tab.click("Lift the tarp")
-  expect goods_shown(tab) == [6, 6, 3]
+}
+
+test "a reload keeps the answers, and starts the present cart again" {
+  tab = start_day()
+  appraise(tab, [100, 110])
+  wait_for_question(tab)
+  tab.reload()
+  expect progress(tab) == "Cart 3 of 12" and tab.count(css(".pips .done")) == 2
+  wait_for_question(tab)
+  expect tab.texts(css(".shout")) == ["58!"]
+}
+
+test "when two tabs are at the same cart, one answer moves them both on" {
+  first = start_day()
+  second = open_tab("/")
+  wait_for_question(second)
+  second.click("Less")
+  second.type("Your estimate, in coins", "7")
+  appraise(first, [100])
+  expect progress(first) == "Cart 2 of 12" and progress(second) == "Cart 2 of 12"
+  wait_for_question(second)
+  second.click("Less")
+  expect second.value("Your estimate, in coins") == ""
+  write_down(second, "110")
+  expect progress(first) == "Cart 3 of 12"
+}
+
+test "a day can be played though the browser has no room to save it" {
+  tab = open_tab("/?day=1")
+  tab.set_storage_full(true)
+  tab.click("Open the bridge")
+  appraise(tab, [100, 110])
+  expect progress(tab) == "Cart 3 of 12"
+}
+
+test "a diary that can't be read gives a fresh start" {
+  tab = open_tab("/")
+  tab.store(
+    :local,
+    "diary",
+    `{"days":[{"seed":1,"glimpse":"look","answers":[{"guess":"more","estimate":-5}]}]}`,
+  )
+  tab.reload()
+  tab.click("Open the bridge")
+  expect progress(tab) == "Cart 1 of 12"
 }

@@ -1,8 +1,3 @@
-.desk {
-  display: grid;
-  grid-template-columns: auto 1fr;
-}
-
 .prompt, .question, form {
   display: grid;
   grid-template-columns: 100%;
@@ -16,10 +11,11 @@
 
 .prompt {
   min-height: 9.25rem;
-  padding: 1.25rem 1rem 0;
+  padding: 1.5rem 1rem 0;
 }
 
 .speech {
+  margin: 0;
   font-size: 1.35rem;
   line-height: 1.35;
 }
@@ -37,7 +33,7 @@ input {
   text-align: center;
 }
 
-.danger { margin-top: -0.3rem; font-size: 0.9rem }
+.danger { margin: -0.3rem 0 0; font-size: 0.9rem }
 
 .fuse {
   width: min(22rem, 80%);
@@ -53,7 +49,6 @@ input {
 }
 
 @media (max-width: 640px) {
-  .desk { grid-template-columns: 100% }
   .prompt { min-height: 10.5rem; padding-top: 1rem }
   .speech { font-size: 1.15rem }
 }

@@ -1,7 +1,11 @@
-import test_tabs { BrowserTab, open_tab, wait }
+import test_tabs { BrowserTab, css, open_tab, wait }
 
 // Opens day 1, whose carts are listed in rules/day.tests.
-pub fn start_day() -> BrowserTab { open_tab("/") }
+pub fn start_day() -> BrowserTab {
+  tab = open_tab("/?day=1")
+  tab.click("Open the bridge")
+  tab
+}
 
 pub fn lift_tarp(tab: BrowserTab) {
   wait(1200ms)
@@ -25,3 +29,9 @@ pub fn appraise(tab: BrowserTab, estimates: [Int]) {
     write_down(tab, "{estimate}")
   }
 }
+
+pub fn goods_shown(tab: BrowserTab) -> List<Int> {
+  ["cheese", "goose", "barrel"].map(name => tab.count(css(".scene .{name}")))
+}
+
+pub fn progress(tab: BrowserTab) -> Text { tab.texts(css(".progress")).join("") }

@@ -1,7 +1,7 @@
 .scene {
   display: block;
   width: 100%;
-  aspect-ratio: 1000 / 520;
+  aspect-ratio: 1000 / var(--scene-height, 520);
   user-select: none;
 }
 
@@ -22,6 +22,8 @@
   text-anchor: middle;
 }
 
+.shout .long { font-size: 62px; translate: 0 -4px }
+
 @media (prefers-reduced-motion: no-preference) {
   .rolling { animation: arrive 1.1s ease-out }
   .leaving { animation: leave 1s ease-in }
@@ -30,7 +32,7 @@
 
 /* A phone shows part of the picture, and turns from the cart to the troll. */
 @media (max-width: 640px) {
-  .scene { aspect-ratio: 590 / 520 }
+  .scene { aspect-ratio: 590 / var(--scene-height, 520) }
   .on-troll { translate: -410px 0 }
 
   @media (prefers-reduced-motion: no-preference) {

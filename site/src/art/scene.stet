@@ -8,8 +8,9 @@ import ./spinner { Spinner }
 import ./troll { Troll }
 import ./wagon { Donkey, Wagon }
 
-pub view Scene(traffic: Day, turn: Turn, stage: Stage) {
+pub view Scene(traffic: Day, turn: Turn, stage: Stage, greeting: Str? = none) {
   live cart = traffic.cart(turn)
+  live shout: Text? = if stage.is_shouted() { "{@cart.number}!" } else { greeting }
   live spins = if stage.is_spun() { turn + 1 } else { turn }
   live degrees = if @spins == 0 {
     0
@@ -26,13 +27,13 @@ pub view Scene(traffic: Day, turn: Turn, stage: Stage) {
   <svg
     class="scene"
     viewBox="0 0 1000 520"
-    preserveAspectRatio="xMinYMid slice"
+    preserveAspectRatio="xMinYMin slice"
     role="img"
     aria-label={@label}
   >
     <g
       class="camera"
-      class.on-troll={stage.is_spun()}
+      class.on-troll={stage.is_spun() or greeting is not none}
       class.returning={stage is :arriving and turn > 0}
     >
       <Valley/>
@@ -50,11 +51,11 @@ pub view Scene(traffic: Day, turn: Turn, stage: Stage) {
       <g transform="translate(684 250)"><Spinner degrees={@degrees}/></g>
       <g transform="translate(884 412)">
         <Troll
-          mood={if stage.is_shouted() { :shouting } else { :calm }}
+          mood={if @shout is not none { :shouting } else { :calm }}
           is_spinning={stage is :spinning}
         />
       </g>
-      if stage.is_shouted() { <Shout words={"{@cart.number}!"}/> }
+      if @shout is some(words) { <Shout words={words}/> }
     </g>
   </svg>
 }
@@ -69,7 +70,7 @@ view Shout(words: Str) {
   <g transform="translate(690 68)">
     <g class="shout">
       <path d="M -132 -6 L -108 -20 L -120 -46 L -76 -42 L -56 -62 L -22 -48 L 8 -64 L 34 -48 L 72 -60 L 86 -38 L 126 -38 L 112 -12 L 134 8 L 106 22 L 132 88 L 72 44 L 44 58 L 16 46 L -18 58 L -44 44 L -88 54 L -94 30 L -128 24 L -112 8 Z"/>
-      <text y="26">{words}</text>
+      <text y="24" class.long={words.size > 4}>{words}</text>
     </g>
   </g>
 }

@@ -1,0 +1,39 @@
+// The first screen. It gives nothing away about the twins.
+import ./art/scene { Scene }
+import ./game
+import ./prices { PriceBoard }
+import ./rules/day { cart_count }
+import ./rules/shift { Glimpse }
+
+pub view Welcome() {
+  var glimpse = game.days.last()?.glimpse else Glimpse.look
+
+  <div class="booth welcome">
+    <Scene traffic={day.deal(0)} turn={0} stage={:glimpsing} greeting="HALT!"/>
+    <div class="desk">
+      <PriceBoard/>
+      <div class="briefing">
+        <p>
+          <b>"You're the new appraiser at the toll bridge. "</b>
+          "Glimpse {cart_count} carts and say what each is worth. The troll will shout a number from his wheel first. It means nothing. "
+          <b>"Can you ignore it?"</b>
+        </p>
+        if game.invitation is not none {
+          <p class="invitation">
+            "Someone has sent you their day. You'll get the same carts and numbers."
+          </p>
+        }
+        <div class="row">
+          <div class="segmented" role="group" aria-label="How long you see each load">
+            for choice in Glimpse.all {
+              <button aria-pressed={choice == @glimpse} on.click={@glimpse = choice}>
+                "{choice.label} " <small>"{choice.seconds}s"</small>
+              </button>
+            }
+          </div>
+          <button class="primary end" on.click={game.begin(@glimpse)}>"Open the bridge"</button>
+        </div>
+      </div>
+    </div>
+  </div>
+}
