@@ -77,3 +77,13 @@ button.primary {
   font-size: 1.1rem;
   font-weight: bold;
 }
+
+.bar button { border-color: #6f8784; background: none; color: var(--paper) }
+.bar button:hover { background: #fff2 }
+
+.report { --margin: clamp(1rem, 4vw, 2.5rem) }
+
+.report > section { padding: 1.75rem var(--margin) }
+.report > section:not(:first-child) { border-top: 1px solid var(--rule) }
+.report > section > :is(h2, h3) { margin: 0 0 0.5rem; outline: none; font-size: 1.5rem }
+.report > section > p { max-width: 46rem; margin: 0 0 0.5rem }

@@ -1,23 +1,42 @@
+import widgets/dialog
+
 import ./crossing { Crossing }
 import ./game
+import ./report/report { Report }
 import ./rules/day { Turn, cart_count }
 import ./welcome { Welcome }
 
 view Page() {
   <main class="light">
-    if game.days.last() is some(today) and today.turn() is some(turn) {
-      <Bar><Progress turn={turn}/></Bar>
-      <Crossing
-        key="{today.seed}-{turn}"
-        traffic={day.deal(today.seed)}
-        turn={turn}
-        glimpse={today.glimpse}
-        on.answer={game.answer(today.seed, turn, value)}
-      />
-    } else {
-      <Bar></Bar>
-      <Welcome/>
+    match game.screen {
+      :gate => {
+        <Bar>
+          if not game.days.is_empty() {
+            <button class="small" on.click={game.go_to_ledger()}>"Back to the ledger"</button>
+          }
+        </Bar>
+        <Welcome/>
+      }
+      :bridge(today, turn) => {
+        <Bar>
+          <Progress turn={turn}/>
+          <button class="small" on.click={game.close_early(today.seed)}>"Close early"</button>
+        </Bar>
+        <Crossing
+          key="{today.seed}-{turn}"
+          traffic={day.deal(today.seed)}
+          turn={turn}
+          glimpse={today.glimpse}
+          is_interrupted={game.close_early.running}
+          on.answer={game.answer(today.seed, turn, value)}
+        />
+      }
+      :ledger(played) => {
+        <Bar>"The ledger"</Bar>
+        <Report played={played}/>
+      }
     }
+    <dialog.ConfirmDialog/>
   </main>
 }
 

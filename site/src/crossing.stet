@@ -23,7 +23,13 @@ const patter: List<Text> = [
   "Last cart! Then we'll have a look at the books.",
 ]
 
-pub view Crossing(traffic: Day, turn: Turn, glimpse: Glimpse, on.answer: Answer) {
+pub view Crossing(
+  traffic: Day,
+  turn: Turn,
+  glimpse: Glimpse,
+  is_interrupted: Bool,
+  on.answer: Answer,
+) {
   var stage = Stage.arriving
   live number = traffic.cart(turn).number
 
@@ -35,11 +41,12 @@ pub view Crossing(traffic: Day, turn: Turn, glimpse: Glimpse, on.answer: Answer)
     @stage = next
   }
 
-  // A glimpse that runs out behind another tab was never had, so it's offered again.
+  // A glimpse that runs out behind another tab or a dialog was never had, so it's offered again.
   task save_glimpse {
     run while @stage is :glimpsing
+    restart on is_interrupted
 
-    await Window.wait_for(["visibilitychange"])
+    if not is_interrupted { await Window.wait_for(["visibilitychange"]) }
     @stage = :covered
   }
 

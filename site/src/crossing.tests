@@ -92,3 +92,13 @@ test "a glimpse that's cut short by leaving the tab is offered again" {
   tab.click("Lift the tarp")
   expect goods_shown(tab) == [6, 6, 3]
 }
+
+test "so is one that's cut short by a dialog" {
+  tab = start_day()
+  lift_tarp(tab)
+  tab.click("Close early")
+  wait(1m)
+  tab.click("Keep working")
+  tab.click("Lift the tarp")
+  expect goods_shown(tab) == [3, 7, 6]
+}

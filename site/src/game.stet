@@ -1,10 +1,11 @@
 // The page's state: the saved diary, and which screen shows it.
 import router
 import storage
+import widgets/dialog
 
 import ./rules/day { Turn }
 import ./rules/diary { Diary }
-import ./rules/shift { Answer, Glimpse }
+import ./rules/shift { Answer, Glimpse, Shift }
 
 live saved = storage.slot("diary", Diary())
 
@@ -18,6 +19,26 @@ pub live invitation: u32? = match linked_seed(router.query("day")) {
 
 fn linked_seed(text: Str?) -> u32? { u32.of(try (try text).to_int()) }
 
+// The diary's length when the player went to the first screen. Beginning a day, in any tab, makes
+// it stale, so that day ends at its ledger.
+var days_at_gate: Int? = if @invitation is none or @saved.value.is_under_way() {
+  none
+} else {
+  @days.size
+}
+
+pub type Screen = gate | bridge(Shift, Turn) | ledger(Shift)
+
+pub live screen: Screen = match @days.last() {
+  some(today) if today.turn() is some(turn) => :bridge(today, turn)
+  some(today) if @days_at_gate != @days.size => :ledger(today)
+  else => :gate
+}
+
+pub fn go_to_gate() { @days_at_gate = @days.size }
+
+pub fn go_to_ledger() { @days_at_gate = none }
+
 pub fn begin(glimpse: Glimpse) {
   seed = @invitation else u32(Random.below(1_000_000))
   @saved.change(diary => diary.begin(seed, glimpse))
@@ -25,4 +46,16 @@ pub fn begin(glimpse: Glimpse) {
 
 pub fn answer(seed: u32, turn: Turn, given: Answer) {
   @saved.change(diary => diary.answer(seed, turn, given))
+}
+
+pub action close_early(seed: u32) {
+  skip if running
+
+  is_sure = await dialog.confirm(
+    "Close the bridge early?",
+    detail: "This day can't be reopened, and the ledger needs most of its carts to say much.",
+    accept: "Close the bridge",
+    decline: "Keep working",
+  )
+  if is_sure { @saved.change(diary => diary.close(seed)) }
 }

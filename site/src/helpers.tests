@@ -35,3 +35,19 @@ pub fn goods_shown(tab: BrowserTab) -> List<Int> {
 }
 
 pub fn progress(tab: BrowserTab) -> Text { tab.texts(css(".progress")).join("") }
+
+// The estimates that rules/ledger.tests adds up by hand.
+pub const day_one = [100, 110, 95, 130, 90, 105, 120, 101, 135, 80, 112, 90]
+
+// Opens the page on a saved day 1, which was closed after these estimates.
+pub fn open_ledger(estimates: [Int]) -> BrowserTab {
+  tab = open_tab("/")
+  answers = estimates.map(estimate => `{"guess":"more","estimate":` + "{estimate}}").join(",")
+  tab.store(
+    :local,
+    "diary",
+    `{"days":[{"seed":1,"glimpse":"look","is_closed":true,"answers":[` + answers + "]}]}",
+  )
+  tab.reload()
+  tab
+}

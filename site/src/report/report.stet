@@ -1,0 +1,38 @@
+// The ledger of a day that's over.
+import ../game
+import ../rules/ledger
+import ../rules/shift { Shift }
+import ./verdict { Verdict }
+
+pub view Report(played: Shift) {
+  live pairs = ledger.pairs_of(played)
+  live unpaired = played.answers.size - 2 * @pairs.size
+
+  <article class="booth report">
+    if @pairs.is_empty() {
+      <TooFewCarts count={played.answers.size}/>
+    } else {
+      <Verdict pairs={@pairs}/>
+      if @unpaired > 0 {
+        <section>
+          <p class="left-out">
+            "You closed early, so the ledger leaves out {@unpaired.with_noun("cart whose twin", "carts whose twins")} you didn't appraise."
+          </p>
+        </section>
+      }
+    }
+    <section class="next">
+      <button class="primary" on.click={game.go_to_gate()}>"Work another day"</button>
+    </section>
+  </article>
+}
+
+// With no pair to show, the secret is kept for another day.
+view TooFewCarts(count: Int) {
+  <section>
+    <h2 tabindex="-1" autofocus>"The troll can't settle up yet."</h2>
+    <p>
+      "You appraised {count.with_noun("cart", "carts")}, which is too few to measure his pull. Stay until sundown, and he'll show you the books."
+    </p>
+  </section>
+}

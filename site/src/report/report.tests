@@ -1,0 +1,82 @@
+import test_tabs { BrowserTab, css, open_tab }
+
+import ../helpers { appraise, day_one, open_ledger, progress, start_day }
+
+with test_tabs
+
+fn headline(tab: BrowserTab) -> Text { tab.texts(css("h2")).join("") }
+
+fn totals(tab: BrowserTab) -> List<Text> { tab.texts(css(".totals dd")) }
+
+fn gives_secret_away(tab: BrowserTab) -> Bool {
+  ["twin", "twice", "pair", "rigged"].any(word => tab.screen().lower_ascii().contains(word))
+}
+
+test "a whole day keeps its secret, and ends at a ledger that adds up" {
+  expect not gives_secret_away(open_tab("/"))
+  tab = start_day()
+  for estimate in day_one {
+    expect not gives_secret_away(tab)
+    appraise(tab, [estimate])
+  }
+
+  expect gives_secret_away(tab) and tab.is_focused(css("h2"))
+  expect headline(tab) == "The troll gained 112 coins merely by speaking first."
+  expect tab.texts(css(".totals dt"))
+    == ["After low numbers", "After high numbers", "True worth", "The troll's pull"]
+  expect totals(tab) == ["578", "690", "670", "16%"]
+  expect tab.has_text(
+    css(".working"),
+    "Over 6 completed pairs, his numbers rose by 704 and your estimates moved by +112.",
+  )
+  expect tab.count(css(".coin")) == 112 and tab.count(css(".left-out")) == 0
+  tab.reload()
+  expect totals(tab) == ["578", "690", "670", "16%"]
+}
+
+test "closing early counts only the completed pairs" {
+  tab = start_day()
+  appraise(tab, day_one[..8])
+  tab.click("Close early")
+  tab.click("Close the bridge")
+  expect headline(tab) == "The troll gained 54 coins merely by speaking first."
+  expect totals(tab) == ["196", "250", "230", "24%"]
+  expect tab.has_text(css(".left-out"), "leaves out 4 carts whose twins you didn't appraise.")
+}
+
+test "with no completed pair there's no pull, and the secret is kept" {
+  tab = open_ledger(day_one[..each(0, 1, 6)])
+  expect headline(tab) == "The troll can't settle up yet."
+  expect totals(tab).is_empty() and not gives_secret_away(tab)
+}
+
+test "the troll can gain nothing, or lose" {
+  tab = open_ledger([100; 12])
+  expect headline(tab) == "The troll gained nothing by speaking first."
+  expect totals(tab) == ["600", "600", "670", "0%"]
+  contrary = open_ledger([100, 100, 101, 100, 100, 100, 100])
+  expect headline(contrary) == "The troll lost 1 coin by opening his mouth."
+  expect totals(contrary) == ["101", "100", "112", "−1%"]
+  expect contrary.count(css(".troll.glum")) == 1 and contrary.count(css(".coin")) == 0
+}
+
+test "another day can be put off, or begun" {
+  tab = open_ledger(day_one)
+  tab.click("Work another day")
+  tab.click("Back to the ledger")
+  expect totals(tab) == ["578", "690", "670", "16%"]
+  tab.click("Work another day")
+  tab.click("Open the bridge")
+  expect progress(tab) == "Cart 1 of 12"
+  tab.click("Close early")
+  tab.click("Close the bridge")
+  expect headline(tab) == "The troll can't settle up yet."
+}
+
+test "a link to a new day opens at the first screen, and one to a played day doesn't" {
+  tab = open_ledger(day_one)
+  tab.visit("/?day=2")
+  expect tab.is_visible("Open the bridge")
+  tab.visit("/?day=1")
+  expect totals(tab) == ["578", "690", "670", "16%"]
+}

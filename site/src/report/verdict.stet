@@ -1,0 +1,85 @@
+// The top of the ledger: what the troll gained, and the sums behind it.
+import ../art/troll { Mood, Troll }
+import ../rules/ledger { Twins }
+
+pub fn coins(count: Int) -> Text { count.with_noun("coin", "coins") }
+
+pub fn signed(count: Int) -> Text {
+  if count > 0 { "+{count}" } else if count < 0 { "−{-count}" } else { "0" }
+}
+
+pub fn pull_text(pairs: [Twins]) -> Text {
+  percent = ledger.pull_percent(pairs) else return "none"
+  if percent < 0 { "−{-percent}%" } else { "{percent}%" }
+}
+
+fn headline(gain: Int) -> Text {
+  if gain > 0 {
+    return "The troll gained {coins(gain)} merely by speaking first."
+  }
+
+  if gain < 0 { return "The troll lost {coins(-gain)} by opening his mouth." }
+  "The troll gained nothing by speaking first."
+}
+
+fn remark(gain: Int, pull: Int) -> Str {
+  if gain < 0 { return "You did the opposite to spite me, didn't you?" }
+  if gain == 0 { return "All that shouting, and for what?" }
+  if pull < 10 { return "Hardly worth the sore throat." }
+  if pull < 30 { return "And I never even looked in the carts." }
+  "Same time tomorrow? Please?"
+}
+
+pub view Verdict(pairs: [Twins]) {
+  live gain = ledger.total_gain(pairs)
+  live mood: Mood = if @gain > 0 { :smug } else { :glum }
+
+  <div class="verdict">
+    <figure>
+      <svg viewBox="-215 -316 340 322" role="img" aria-label="The troll looks {@mood.name}.">
+        <Troll mood={@mood}/>
+        <Hoard count={@gain}/>
+      </svg>
+      <figcaption>"“{remark(@gain, ledger.pull_percent(pairs) else 0)}”"</figcaption>
+    </figure>
+    <div>
+      <p class="secret">"Every load was dealt twice."</p>
+      <h2 id="verdict" tabindex="-1" autofocus>{headline(@gain)}</h2>
+      <p>
+        "The wheel was rigged. Each load came back rearranged, so that you'd value it once after a low number and once after a high one. "
+        "The goods were the same, so your estimates should have been too."
+      </p>
+      <dl class="totals">
+        <div class="low"><dt>"After low numbers"</dt><dd>"{ledger.paid_after_low(pairs)}"</dd></div>
+        <div class="high">
+          <dt>"After high numbers"</dt><dd>"{ledger.paid_after_high(pairs)}"</dd>
+        </div>
+        <div><dt>"True worth"</dt><dd>"{ledger.total_worth(pairs)}"</dd></div>
+        <div><dt>"The troll's pull"</dt><dd>{pull_text(pairs)}</dd></div>
+      </dl>
+      <p class="working">
+        "Over {pairs.size.with_noun("completed pair", "completed pairs")}, his numbers rose by {ledger.total_number_gap(pairs)} and your estimates moved by {signed(@gain)}. "
+        "Ignoring him is a pull of 0%, and repeating him is 100%."
+      </p>
+    </div>
+  </div>
+}
+
+const stack_height = 30
+const stack_count = 5
+
+// One coin is drawn for each that he gained, until there's no room for more.
+view Hoard(count: Int) {
+  <g fill="#f6c13d" stroke="#8a5a12" stroke-width="1.2">
+    for coin in 0..count.clamp(0, stack_height * stack_count) {
+      <rect
+        class="coin"
+        x={-96 - coin / stack_height * 28 + coin * 7 % 4}
+        y={-4 - coin % stack_height * 4}
+        width="26"
+        height="4"
+        rx="2"
+      />
+    }
+  </g>
+}
