@@ -8,7 +8,7 @@ import ./rules/shift { Glimpse }
 pub view Welcome() {
   var glimpse = game.days.last()?.glimpse else Glimpse.look
 
-  <div class="booth welcome">
+  <div class="booth">
     <Scene traffic={day.deal(0)} turn={0} stage={:glimpsing} greeting="HALT!"/>
     <div class="desk">
       <PriceBoard/>
@@ -24,7 +24,8 @@ pub view Welcome() {
           </p>
         }
         <div class="row">
-          <div class="segmented" role="group" aria-label="How long you see each load">
+          <span id="glimpse" class="muted">"Time to look"</span>
+          <div class="segmented" role="group" aria-labelledby="glimpse">
             for choice in Glimpse.all {
               <button aria-pressed={choice == @glimpse} on.click={@glimpse = choice}>
                 "{choice.label} " <small>"{choice.seconds}s"</small>

@@ -1,7 +1,7 @@
 .scene {
   display: block;
   width: 100%;
-  aspect-ratio: 1000 / var(--scene-height, 520);
+  aspect-ratio: 1000 / 520;
   user-select: none;
 }
 
@@ -32,7 +32,7 @@
 
 /* A phone shows part of the picture, and turns from the cart to the troll. */
 @media (max-width: 640px) {
-  .scene { aspect-ratio: 590 / var(--scene-height, 520) }
+  .scene { aspect-ratio: 590 / 520 }
   .on-troll { translate: -410px 0 }
 
   @media (prefers-reduced-motion: no-preference) {

@@ -5,6 +5,8 @@
 }
 
 @media (prefers-reduced-motion: no-preference) {
+  .place { transition: translate 0.8s ease-in-out }
+
   :global(.rolling) .cart-wheel { animation: roll 1.1s ease-out }
 
   :global(.rolling) .leg {

@@ -11,7 +11,7 @@ const shelf_height = 68
 fn hue_of(turn: Turn) -> Int { (turn * 150 + 5) % 360 }
 
 // The goods are drawn only while the tarp is up.
-pub view Wagon(turn: Turn, load: Load, is_open: Bool) {
+pub view Wagon(turn: Turn, load: Load, is_open: Bool, is_sorted: Bool = false) {
   <g stroke="#2b1c14" stroke-width="2.5" stroke-linejoin="round">
     <rect fill="#8a5a33" width="388" height="212"/>
     <rect fill="#3d2a22" x="10" width="368" height="212"/>
@@ -25,7 +25,7 @@ pub view Wagon(turn: Turn, load: Load, is_open: Bool) {
         height="6"
       />
     }
-    if is_open { <Goods load={load}/> }
+    if is_open { <Goods load={load} is_sorted={is_sorted}/> }
     <Tarp hue={hue_of(turn)} is_open={is_open}/>
     <path
       fill="hsl({hue_of(turn)} 38% 34%)"
@@ -37,10 +37,13 @@ pub view Wagon(turn: Turn, load: Load, is_open: Bool) {
   </g>
 }
 
-view Goods(load: Load) {
+view Goods(load: Load, is_sorted: Bool) {
   for at, place in load.places key at {
     if place is some(good) {
-      <g class="place" style.translate="{x_of(at)}px {y_of(at)}px"><GoodPicture good={good}/></g>
+      spot = if is_sorted { load.sorted_place(at) } else { at }
+      <g class="place" style.translate="{x_of(spot)}px {y_of(spot)}px">
+        <GoodPicture good={good}/>
+      </g>
     }
   }
 }

@@ -2,6 +2,7 @@
 import ../game
 import ../rules/ledger
 import ../rules/shift { Shift }
+import ./twins { TwinsList }
 import ./verdict { Verdict }
 
 pub view Report(played: Shift) {
@@ -20,6 +21,7 @@ pub view Report(played: Shift) {
           </p>
         </section>
       }
+      <section><TwinsList pairs={@pairs}/></section>
     }
     <section class="next">
       <button class="primary" on.click={game.go_to_gate()}>"Work another day"</button>

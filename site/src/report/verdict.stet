@@ -43,11 +43,11 @@ pub view Verdict(pairs: [Twins]) {
       <figcaption>"“{remark(@gain, ledger.pull_percent(pairs) else 0)}”"</figcaption>
     </figure>
     <div>
-      <p class="secret">"Every load was dealt twice."</p>
+      <p class="secret">"Every load had a twin"</p>
       <h2 id="verdict" tabindex="-1" autofocus>{headline(@gain)}</h2>
       <p>
-        "The wheel was rigged. Each load came back rearranged, so that you'd value it once after a low number and once after a high one. "
-        "The goods were the same, so your estimates should have been too."
+        "The wheel was rigged. You valued the same goods twice, rearranged: once after a low number, and once after a high one. "
+        "The troll takes your estimate as his toll, so the difference is what his shouting earned."
       </p>
       <dl class="totals">
         <div class="low"><dt>"After low numbers"</dt><dd>"{ledger.paid_after_low(pairs)}"</dd></div>

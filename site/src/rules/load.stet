@@ -72,6 +72,12 @@ pub fn Load.rearranged(self, edit rng: Rng) -> Load {
   }
 }
 
+// Where the good at this place goes when each kind is sorted onto a shelf of its own.
+pub fn Load.sorted_place(self, at: Int) -> Int {
+  good = @places[at] else return at
+  Int(good) * shelf_size + count_of(@places[..at], good)
+}
+
 // A load with a shelf for each kind of good, or none if no cart would carry it.
 pub fn tidy_load(cheeses: Int, geese: Int, barrels: Int) -> Load? {
   places = shelf(:cheese, cheeses) + shelf(:goose, geese) + shelf(:barrel, barrels)

@@ -35,3 +35,15 @@ test "a rearranged load has the same goods in other places" (seed: u32) {
   expect (moved.count(:cheese), moved.count(:goose), moved.count(:barrel)) == (6, 4, 3)
   expect moved.places != load.places
 }
+
+test "sorting any rearrangement gives back the tidy load" (seed: u32) {
+  var rng = random.new(seed)
+  tidy = rng.choice(all_loads()) else panic("there are loads")
+  moved = tidy.rearranged(edit rng)
+  var sorted = List<Good?>.filled(place_count, none)
+  for at, place in moved.places {
+    if place is not none { sorted[moved.sorted_place(at)] = place }
+  }
+
+  expect sorted == tidy.places
+}

@@ -1,0 +1,67 @@
+import test_tabs { BrowserTab, css, wait }
+
+import ../helpers { day_one, open_ledger }
+
+with test_tabs
+
+test "each pair's card has its goods, its numbers and its estimates" {
+  tab = open_ledger(day_one)
+  expect tab.texts(css(".gain b")) == ["+35", "+30", "+25", "+29", "0", "−7"]
+  expect tab.texts(css(".twins .low figcaption b")).join(" ")
+    == "44 100 26 80 58 95 31 101 37 90 52 112"
+  expect tab.texts(css(".twins .high figcaption b")).join(" ")
+    == "156 135 163 110 148 120 169 130 174 90 142 105"
+  expect tab.texts(css(".twins:nth-child(2) figcaption span")) == [
+    "Cart 10: he shouted 26",
+    "You said more, then 80",
+    "Cart 2: he shouted 163",
+    "You said more, then 110",
+  ]
+  expect tab.has_text(css(".twins:first-child h4"), "Each worth 130 coins")
+  expect tab.texts(css(".twins:first-child h4 small")) == ["3 cheeses, 7 geese, 6 barrels"]
+}
+
+test "only completed pairs get a card" {
+  expect open_ledger(day_one[..8]).texts(css(".gain b")) == ["+25", "+29"]
+}
+
+// Where one kind of good is drawn on one of the first two carts, in pixels from that cart's corner.
+fn spots(tab: BrowserTab, side: Str, good: Str) -> List<(Int, Int)> {
+  cart = ".twins:first-child figure.{side} svg"
+  corner = tab.bounding_box(css(cart))
+  tab.bounding_boxes(css("{cart} .{good}"))
+    .map(
+      box => ((box.x - corner.x).to_int_clamped(0, 999), (box.y - corner.y).to_int_clamped(0, 999))
+    )
+    .sorted()
+}
+
+test "the twins look different until their goods are sorted" {
+  tab = open_ledger(day_one)
+  expect spots(tab, "low", "goose") != spots(tab, "high", "goose")
+  tab.set_reduced_motion(true)
+  tab.click("Sort the goods")
+  wait(1s)
+  for (good, count) in [("cheese", 3), ("goose", 7), ("barrel", 6)] {
+    expect spots(tab, "low", good).size == count
+    expect spots(tab, "low", good) == spots(tab, "high", good)
+  }
+}
+
+fn coordinate(tab: BrowserTab, selector: Str, name: Str) -> F64? {
+  tab.attribute(css(".twins:first-child .tug {selector}"), name)?.to_float()
+}
+
+// The line starts at 56, and has 1.5 units for each coin.
+test "the ropes run from the troll's numbers to the estimates" {
+  tab = open_ledger(day_one)
+  expect coordinate(tab, ".low line", "x1") == 122.0
+    and coordinate(tab, ".low circle", "cx") == 206.0
+  expect coordinate(tab, ".high line", "x1") == 290.0
+    and coordinate(tab, ".high circle", "cx") == 258.5
+  expect coordinate(tab, ".worth", "x1") == 251.0
+}
+
+test "the greatest estimate stays on the line" {
+  expect coordinate(open_ledger([252; 12]), ".low circle", "cx") == 356.0
+}
