@@ -87,3 +87,13 @@ button.primary {
 .report > section:not(:first-child) { border-top: 1px solid var(--rule) }
 .report > section > :is(h2, h3) { margin: 0 0 0.5rem; outline: none; font-size: 1.5rem }
 .report > section > p { max-width: 46rem; margin: 0 0 0.5rem }
+
+.workings {
+  display: grid;
+  grid-template-columns: repeat(auto-fit, minmax(min(20rem, 100%), 1fr));
+  gap: 1.5rem 3rem;
+}
+
+.workings h3 { margin: 0 0 0.5rem; font-size: 1.5rem }
+.workings svg { display: block; width: 100%; max-width: 32rem }
+.workings p { margin: 0.75rem 0 0 }

@@ -1,7 +1,10 @@
 // The ledger of a day that's over.
 import ../game
+import ../rules/day
 import ../rules/ledger
 import ../rules/shift { Shift }
+import ./chance { Chance }
+import ./order { Order }
 import ./twins { TwinsList }
 import ./verdict { Verdict }
 
@@ -22,6 +25,10 @@ pub view Report(played: Shift) {
         </section>
       }
       <section><TwinsList pairs={@pairs}/></section>
+      <section class="workings">
+        <Order traffic={day.deal(played.seed)} appraised={played.answers.size}/>
+        <Chance pairs={@pairs}/>
+      </section>
     }
     <section class="next">
       <button class="primary" on.click={game.go_to_gate()}>"Work another day"</button>

@@ -80,3 +80,38 @@ test "a link to a new day opens at the first screen, and one to a played day doe
   tab.visit("/?day=1")
   expect totals(tab) == ["578", "690", "670", "16%"]
 }
+
+// The gains are 35, 30, 25, 29, 0 and -7. Swapping the last two, or not, makes 112, 112, 126
+// and 126.
+test "the luck of a day is counted and drawn" {
+  tab = open_ledger(day_one)
+  expect tab.texts(css(".chance b")) == ["4 of the 64"]
+  expect tab.has_text(css(".chance p"), "So luck could have done it.")
+  expect tab.texts(css(".chance text")) == ["−126 coins", "0", "+126 coins"]
+  expect tab.count(css(".chance circle")) == 64 and tab.count(css(".as-good")) == 4
+  expect tab.count(css(".as-good[cx='368']")) == 2 and tab.count(css(".as-good[cx='382']")) == 2
+}
+
+test "luck is ruled out for a player who repeats the troll, and not for one who ignores him" {
+  parrot = open_ledger([44, 163, 58, 169, 37, 142, 148, 31, 156, 26, 52, 174])
+  expect parrot.has_text(
+    css(".chance p"),
+    "1 of the 64 would leave him at least as well off. So luck is a poor",
+  )
+  stone = open_ledger([100; 12])
+  expect stone.has_text(
+    css(".chance p"),
+    "64 of the 64 would leave him at least as well off. So there's no sign",
+  )
+}
+
+test "the order of the day joins each cart to its twin" {
+  tab = open_ledger(day_one[..8])
+  expect tab.texts(css(".order .number")).join(" ") == "44 163 58 169 37 142 148 31 156 26 52 174"
+  expect tab.texts(css(".order .high .number")).join(" ") == "163 169 142 148 156 174"
+  expect tab.count(css(".order path.missed")) == 4 and tab.count(css(".order g.missed")) == 4
+
+  // The third cart is at 84, and its twin, the seventh, is at 216.
+  expect tab.attribute(css(".order path:nth-of-type(3):not(.missed)"), "d")
+    == "M 84 94 A 66 32 0 0 1 216 94"
+}

@@ -1,0 +1,62 @@
+// The troll's gain among all the totals that luck could have made.
+import ../rules/ledger { Twins }
+import ../rules/luck { Odds }
+import ./verdict { signed }
+
+const middle = 200
+const column_width = 14
+const columns_each_side = 13
+const floor = 104
+
+fn reading(gain: Int, odds: Odds) -> Str {
+  if gain <= 0 { return "So there's no sign that he pulled you." }
+  if odds.are_long() { return "So luck is a poor explanation." }
+  "So luck could have done it. More days would tell you more."
+}
+
+pub view Chance(pairs: [Twins]) {
+  live gains = pairs.map(twins => twins.gain())
+  live gain = ledger.total_gain(pairs)
+  live odds = luck.odds_of(@gains)
+
+  <div class="chance">
+    <h3>"Could it be luck?"</h3>
+    <Dots totals={luck.possible_totals(@gains)} actual={@gain}/>
+    <p>
+      "If his numbers did nothing, each pair's estimates could as easily have been swapped. Each dot is one way to do that, and "
+      <b>"{@odds.as_good} of the {@odds.ways}"</b>
+      " would leave him at least as well off. {reading(@gain, @odds)}"
+    </p>
+  </div>
+}
+
+// The column that a total falls in, counted from the middle, where `reach` is at the far end.
+fn column_of(total: Int, reach: Int) -> Int {
+  distance = (2 * total.abs() * columns_each_side + reach) / (2 * reach)
+  if total < 0 { -distance } else { distance }
+}
+
+view Dots(totals: [Int], actual: Int) {
+  live reach = max(columns_each_side, totals.max() else 0)
+  live columns = totals.map(total => column_of(total, @reach))
+  live tallest = @columns.map(column => @columns.count(other => other == column)).max() else 1
+
+  // A tall column's dots overlap, so that it stays in the picture.
+  live spacing = min(12.0, 90.0 / F64(@tallest))
+
+  <svg viewBox="0 0 400 132" aria-hidden="true">
+    <path d="M 6 {floor + 8} H 394 M {middle} {floor + 8} v 4"/>
+    for at, column in @columns key at {
+      below = @columns[..at].count(other => other == column)
+      <circle
+        class.as-good={totals[at] >= actual}
+        cx={middle + column * column_width}
+        cy={F64(floor) - F64(below) * @spacing}
+        r="5.5"
+      />
+    }
+    <text x="6" y="129">"{signed(-@reach)} coins"</text>
+    <text x={middle} y="129" text-anchor="middle">"0"</text>
+    <text x="394" y="129" text-anchor="end">"{signed(@reach)} coins"</text>
+  </svg>
+}
