@@ -97,3 +97,7 @@ button.primary {
 .workings h3 { margin: 0 0 0.5rem; font-size: 1.5rem }
 .workings svg { display: block; width: 100%; max-width: 32rem }
 .workings p { margin: 0.75rem 0 0 }
+
+.report > section > .left-out { margin: 1rem 0 0; font-style: italic }
+
+.history [aria-current="true"] { font-weight: bold; text-decoration: none }

@@ -31,9 +31,9 @@ view Page() {
           on.answer={game.answer(today.seed, turn, value)}
         />
       }
-      :ledger(played) => {
+      :ledger => {
         <Bar>"The ledger"</Bar>
-        <Report played={played}/>
+        <Report key={game.days.size} days={game.days}/>
       }
     }
     <dialog.ConfirmDialog/>

@@ -27,11 +27,11 @@ var days_at_gate: Int? = if @invitation is none or @saved.value.is_under_way() {
   @days.size
 }
 
-pub type Screen = gate | bridge(Shift, Turn) | ledger(Shift)
+pub type Screen = gate | bridge(Shift, Turn) | ledger
 
 pub live screen: Screen = match @days.last() {
   some(today) if today.turn() is some(turn) => :bridge(today, turn)
-  some(today) if @days_at_gate != @days.size => :ledger(today)
+  some(_) if @days_at_gate != @days.size => :ledger
   else => :gate
 }
 

@@ -39,15 +39,21 @@ pub fn progress(tab: BrowserTab) -> Text { tab.texts(css(".progress")).join("") 
 // The estimates that rules/ledger.tests adds up by hand.
 pub const day_one = [100, 110, 95, 130, 90, 105, 120, 101, 135, 80, 112, 90]
 
-// Opens the page on a saved day 1, which was closed after these estimates.
-pub fn open_ledger(estimates: [Int]) -> BrowserTab {
-  tab = open_tab("/")
+fn saved_day(estimates: [Int]) -> Text {
   answers = estimates.map(estimate => `{"guess":"more","estimate":` + "{estimate}}").join(",")
+  `{"seed":1,"glimpse":"look","is_closed":true,"answers":[` + answers + "]}"
+}
+
+// Opens the page on a diary whose days are all day 1, each closed after its own estimates.
+pub fn open_diary(days: [List<Int>]) -> BrowserTab {
+  tab = open_tab("/")
   tab.store(
     :local,
     "diary",
-    `{"days":[{"seed":1,"glimpse":"look","is_closed":true,"answers":[` + answers + "]}]}",
+    `{"days":[` + days.map(estimates => saved_day(estimates)).join(",") + "]}",
   )
   tab.reload()
   tab
 }
+
+pub fn open_ledger(estimates: [Int]) -> BrowserTab { open_diary([estimates]) }

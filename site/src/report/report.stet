@@ -4,36 +4,45 @@ import ../rules/day
 import ../rules/ledger
 import ../rules/shift { Shift }
 import ./chance { Chance }
+import ./history { History }
 import ./order { Order }
 import ./twins { TwinsList }
 import ./verdict { Verdict }
 
-pub view Report(played: Shift) {
-  live pairs = ledger.pairs_of(played)
-  live unpaired = played.answers.size - 2 * @pairs.size
+// It opens at the latest of the days, of which there's at least one.
+pub view Report(days: [Shift]) {
+  var shown = days.size - 1
 
   <article class="booth report">
-    if @pairs.is_empty() {
-      <TooFewCarts count={played.answers.size}/>
-    } else {
-      <Verdict pairs={@pairs}/>
-      if @unpaired > 0 {
-        <section>
-          <p class="left-out">
-            "You closed early, so the ledger leaves out {@unpaired.with_noun("cart whose twin", "carts whose twins")} you didn't appraise."
-          </p>
-        </section>
-      }
-      <section><TwinsList pairs={@pairs}/></section>
-      <section class="workings">
-        <Order traffic={day.deal(played.seed)} appraised={played.answers.size}/>
-        <Chance pairs={@pairs}/>
-      </section>
-    }
+    <DayReport key={@shown} played={days[@shown]}/>
     <section class="next">
       <button class="primary" on.click={game.go_to_gate()}>"Work another day"</button>
     </section>
+    <History days={days} shown={@shown} on.pick={@shown = value}/>
   </article>
+}
+
+view DayReport(played: Shift) {
+  live pairs = ledger.pairs_of(played)
+  live unpaired = played.answers.size - 2 * @pairs.size
+
+  if @pairs.is_empty() {
+    <TooFewCarts count={played.answers.size}/>
+  } else {
+    <Verdict pairs={@pairs}/>
+    <section>
+      <TwinsList pairs={@pairs}/>
+      if @unpaired > 0 {
+        <p class="left-out">
+          "You closed early, so the ledger leaves out {@unpaired.with_noun("cart whose twin", "carts whose twins")} you didn't appraise."
+        </p>
+      }
+    </section>
+    <section class="workings">
+      <Order traffic={day.deal(played.seed)} appraised={played.answers.size}/>
+      <Chance pairs={@pairs}/>
+    </section>
+  }
 }
 
 // With no pair to show, the secret is kept for another day.

@@ -8,8 +8,8 @@ pub fn signed(count: Int) -> Text {
   if count > 0 { "+{count}" } else if count < 0 { "−{-count}" } else { "0" }
 }
 
-pub fn pull_text(pairs: [Twins]) -> Text {
-  percent = ledger.pull_percent(pairs) else return "none"
+pub fn pull_text(pull: Int?) -> Text {
+  percent = pull else return "none"
   if percent < 0 { "−{-percent}%" } else { "{percent}%" }
 }
 
@@ -55,7 +55,7 @@ pub view Verdict(pairs: [Twins]) {
           <dt>"After high numbers"</dt><dd>"{ledger.paid_after_high(pairs)}"</dd>
         </div>
         <div><dt>"True worth"</dt><dd>"{ledger.total_worth(pairs)}"</dd></div>
-        <div><dt>"The troll's pull"</dt><dd>{pull_text(pairs)}</dd></div>
+        <div><dt>"The troll's pull"</dt><dd>{pull_text(ledger.pull_percent(pairs))}</dd></div>
       </dl>
       <p class="working">
         "Over {pairs.size.with_noun("completed pair", "completed pairs")}, his numbers rose by {ledger.total_number_gap(pairs)} and your estimates moved by {signed(@gain)}. "

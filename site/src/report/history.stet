@@ -1,0 +1,69 @@
+// All of the player's days, each with a way back to its ledger.
+import fields
+import extra/data_table
+
+import ../rules/ledger
+import ../rules/shift { Shift }
+import ./verdict { coins, pull_text, signed }
+
+data DayRow { number: Int, glimpse: Int, pairs: Int, gain: Int, pull: Int? }
+DayRow is fields.Fields
+
+fn row_of(at: Int, played: Shift) -> DayRow {
+  pairs = ledger.pairs_of(played)
+  DayRow {
+    number: at + 1,
+    glimpse: played.glimpse.seconds,
+    pairs: pairs.size,
+    gain: ledger.total_gain(pairs),
+    pull: ledger.pull_percent(pairs),
+  }
+}
+
+pub view History(days: [Shift], shown: Int, on.pick: Int) {
+  live all_pairs = days.flat_map(played => ledger.pairs_of(played))
+  live rows = List.filled_by(days.size, at => row_of(at, days[at]))
+  live columns = [
+    data_table.column("number", "Day"),
+    data_table.column("glimpse", "Glimpse"),
+    data_table.column("pairs", "Pairs"),
+    data_table.column("gain", "Coins"),
+    data_table.column("pull", "Pull"),
+  ]
+  live table = data_table.table(
+    @rows,
+    row => "{row.number}",
+    @columns,
+    default_sort: "-number",
+    is_paged: false,
+  )
+
+  if days.size > 1 and not @all_pairs.is_empty() {
+    gain = ledger.total_gain(@all_pairs)
+    <section class="history">
+      <h3>"All your days"</h3>
+      <p>
+        "Over {@all_pairs.size.with_noun("completed pair", "completed pairs")}, the troll is {coins(gain.abs())} {if gain < 0 { "down" } else { "up" }}, with a pull of "
+        <b>{pull_text(ledger.pull_percent(@all_pairs))}</b>
+        "."
+      </p>
+      <data_table.Table table={@table} label="All your days" cards={false} style.max-height="20rem">
+        view cell(row, field) {
+          match field {
+            "number" => <button
+              class="link"
+              aria-current={row.number == shown + 1}
+              on.click={on.pick(row.number - 1)}
+            >
+              "Day {row.number}"
+            </button>
+            "glimpse" => "{row.glimpse}s"
+            "gain" => "{signed(row.gain)}"
+            "pull" => "{pull_text(row.pull)}"
+            else => "{row.pairs}"
+          }
+        }
+      </data_table.Table>
+    </section>
+  }
+}

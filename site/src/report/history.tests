@@ -1,0 +1,30 @@
+import test_tabs { css }
+
+import ../helpers { day_one, open_diary, open_ledger }
+
+with test_tabs
+
+test "each day has a row, and the overall pull weighs every pair alike" {
+  tab = open_diary([day_one, [100, 100], [100, 100, 120, 100, 100, 100, 100]])
+  expect tab.texts(css(".history td")).filter(cell => not cell.is_empty()) == [
+    "Day 3", "4s", "1", "−20", "−22%",
+    "Day 2", "4s", "0", "0", "none",
+    "Day 1", "4s", "6", "+112", "16%",
+  ]
+
+  // That's 112 - 20 coins, over 704 + 90.
+  expect tab.is_visible("Over 7 completed pairs, the troll is 92 coins up, with a pull of 12%.")
+}
+
+test "an earlier day's ledger can be read again" {
+  tab = open_diary([day_one, [100, 100]])
+  expect tab.is_visible("The troll can't settle up yet.")
+  tab.click("Day 1")
+  expect tab.is_visible("The troll gained 112 coins merely by speaking first.")
+  expect tab.is_focused(css("h2")) and tab.attribute("Day 1", "aria-current") == "true"
+}
+
+test "there's no table for a single day, or for days without a pair" {
+  expect open_ledger(day_one).count(css(".history")) == 0
+  expect open_diary([[], [100]]).count(css(".history")) == 0
+}
