@@ -101,3 +101,10 @@ button.primary {
 .report > section > .left-out { margin: 1rem 0 0; font-style: italic }
 
 .history [aria-current="true"] { font-weight: bold; text-decoration: none }
+
+.next { display: flex; flex-wrap: wrap; align-items: center; gap: 0.75rem; overflow-wrap: anywhere }
+.next button { min-height: 3rem; font-size: 1.1rem }
+
+@media (max-width: 640px) {
+  .next button { width: 100% }
+}

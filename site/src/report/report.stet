@@ -6,6 +6,7 @@ import ../rules/shift { Shift }
 import ./chance { Chance }
 import ./history { History }
 import ./order { Order }
+import ./share { Share }
 import ./twins { TwinsList }
 import ./verdict { Verdict }
 
@@ -17,6 +18,7 @@ pub view Report(days: [Shift]) {
     <DayReport key={@shown} played={days[@shown]}/>
     <section class="next">
       <button class="primary" on.click={game.go_to_gate()}>"Work another day"</button>
+      <Share key={@shown} seed={days[@shown].seed}/>
     </section>
     <History days={days} shown={@shown} on.pick={@shown = value}/>
   </article>
@@ -42,7 +44,18 @@ view DayReport(played: Shift) {
       <Order traffic={day.deal(played.seed)} appraised={played.answers.size}/>
       <Chance pairs={@pairs}/>
     </section>
+    <Anchoring/>
   }
+}
+
+view Anchoring() {
+  <section>
+    <h3>"It's called anchoring"</h3>
+    <p>
+      "In 1974, Amos Tversky and Daniel Kahneman described spinning a wheel of fortune, and then asking people what percentage of African countries were in the United Nations. "
+      "Those who saw it stop at 10 typically said 25. Those who saw 65 said 45. By the troll's arithmetic, that's a pull of 36%."
+    </p>
+  </section>
 }
 
 // With no pair to show, the secret is kept for another day.

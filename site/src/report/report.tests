@@ -1,6 +1,6 @@
 import test_tabs { BrowserTab, css, open_tab }
 
-import ../helpers { appraise, day_one, open_ledger, progress, start_day }
+import ../helpers { appraise, day_one, goods_shown, lift_tarp, open_ledger, progress, start_day }
 
 with test_tabs
 
@@ -114,4 +114,16 @@ test "the order of the day joins each cart to its twin" {
   // The third cart is at 84, and its twin, the seventh, is at 216.
   expect tab.attribute(css(".order path:nth-of-type(3):not(.missed)"), "d")
     == "M 84 94 A 66 32 0 0 1 216 94"
+}
+
+test "a copied link deals a friend the same carts, and none of your answers" {
+  tab = open_ledger(day_one)
+  tab.click("Copy a link for a friend")
+  link = tab.copied() else panic("nothing was copied")
+  expect link.starts_with("http") and link.ends_with("/?day=1")
+  expect tab.has_text(css(".next"), "Copied.")
+  friend = open_tab("/?{link.cut('?').1 else ""}", browser: "friend")
+  friend.click("Open the bridge")
+  lift_tarp(friend)
+  expect progress(friend) == "Cart 1 of 12" and goods_shown(friend) == [3, 7, 6]
 }

@@ -1,0 +1,24 @@
+// A link that deals a friend the same day. It says nothing about the twins.
+import browser
+
+pub view Share(seed: u32) {
+  // A browser may refuse to copy, and then the link is shown to be copied by hand.
+  var refused_link: Text? = none
+  var is_copied = false
+
+  action copy_link() {
+    skip if running
+
+    link = "{window.location.origin}{window.location.pathname}?day={seed}"
+    @is_copied = await Clipboard.write(link)
+    @refused_link = if @is_copied { none } else { link }
+  }
+
+  <button on.click={copy_link()}>"Copy a link for a friend"</button>
+  <span role="status">
+    if @is_copied {
+      "Copied. They'll get the same carts, so don't tell them the trick."
+    }
+    if @refused_link is some(link) { "Copy this by hand: {link}" }
+  </span>
+}
