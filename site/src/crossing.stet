@@ -1,5 +1,5 @@
 // One cart's crossing, from its arrival to the player's estimate.
-import widgets/shortcuts { Command, KeyCaps }
+import widgets/shortcuts { KeyCaps, Keys }
 
 import ./art/scene { Scene }
 import ./prices { PriceBoard }
@@ -69,7 +69,11 @@ pub view Crossing(
             <div class="fuse" style.animation-duration="{glimpse.seconds}s"></div>
           }
           :spinning => <p class="speech">"The troll spins his wheel…"</p>
-          :asking => <Question number={@number} on.guess={@stage = :estimating(value)}/>
+          :asking => <Question
+            number={@number}
+            hears_keys={not is_interrupted}
+            on.guess={@stage = :estimating(value)}
+          />
           :estimating(guess) => <EstimateForm
             number={@number}
             guess={guess}
@@ -82,33 +86,42 @@ pub view Crossing(
 }
 
 // Neither button starts with the focus, or a stray Enter would answer for the player.
-view Question(number: Int, on.guess: Guess) {
-  var listener = shortcuts.Listener()
-  live choices = [
-    Command { id: Guess.less, label: "Less", keys: "down" },
-    Command { id: Guess.more, label: "More", keys: "up" },
-  ]
-
-  <div
-    class="question"
-    role="group"
-    aria-labelledby="question"
-    tabindex="-1"
-    autofocus
-    on.keydown={if @listener.press(event, @choices) is some(guess) { on.guess(guess) }}
-  >
+view Question(number: Int, hears_keys: Bool, on.guess: Guess) {
+  <div class="question" role="group" aria-labelledby="question" tabindex="-1" autofocus>
     <p id="question" class="speech">
       "“Is it worth more or less than " <b>"{number}"</b> " coins?”"
     </p>
     <div class="row">
-      for choice in @choices key choice.label {
-        <button class="primary" aria-label={choice.label} on.click={on.guess(choice.id)}>
-          {choice.label}
-          <span class="wide-only"><KeyCaps keys={choice.keys}/></span>
-        </button>
-      }
+      <Reply
+        label="Less"
+        key_name="ArrowDown"
+        cap="down"
+        hears_keys={hears_keys}
+        on.pick={on.guess(:less)}
+      />
+      <Reply
+        label="More"
+        key_name="ArrowUp"
+        cap="up"
+        hears_keys={hears_keys}
+        on.pick={on.guess(:more)}
+      />
     </div>
   </div>
+}
+
+view Reply(label: Str, key_name: Str, cap: Keys, hears_keys: Bool, on.pick) {
+  task listen {
+    run while hears_keys
+
+    await Window.wait_for_key(key_name)
+    await on.pick()
+  }
+
+  <button class="primary" aria-label={label} on.click={on.pick()}>
+    {label}
+    <span class="wide-only"><KeyCaps keys={cap}/></span>
+  </button>
 }
 
 // The field starts empty, since a slider or a suggestion would be a second opening number.

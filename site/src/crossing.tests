@@ -102,3 +102,14 @@ test "so is one that's cut short by a dialog" {
   tab.click("Lift the tarp")
   expect goods_shown(tab) == [3, 7, 6]
 }
+
+test "the arrow keys answer wherever the focus is, but not from under a dialog" {
+  tab = start_day()
+  wait_for_question(tab)
+  tab.click("Close early")
+  tab.press("up")
+  tab.click("Keep working")
+  tab.click(css(".scene"))
+  tab.press("down")
+  expect tab.is_visible("“So, less than 44. Then what is it worth?”")
+}
