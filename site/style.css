@@ -23,16 +23,17 @@ body { font-variant-numeric: lining-nums }
 
 /* The picture and the desk under it are as wide as they can be without scrolling. */
 main {
-  width: clamp(41rem, (100dvh - 15rem) * 1000 / 520, 70rem);
+  width: clamp(57rem, (100dvh - 16rem) * 1000 / 520, 70rem);
   max-width: 100%;
   margin: 0 auto;
   padding: 0 0.75rem 0.75rem;
   background: none;
 }
 
+main:has(.report) { width: 66rem }
+
 .bar {
   display: flex;
-  flex-wrap: wrap;
   align-items: center;
   gap: 0 1rem;
   min-height: 3.75rem;
@@ -59,6 +60,10 @@ main {
   overflow: hidden;
   border-radius: 16px;
   background: var(--paper);
+  --background: var(--paper);
+  --card: var(--paper);
+  --secondary: #ede0bf;
+  --muted: #ede0bf;
   box-shadow: 0 12px 40px #0007;
 }
 
@@ -69,6 +74,17 @@ main {
 
 @media (max-width: 640px) {
   .desk { grid-template-columns: 100% }
+  .bar:has(.progress) { justify-content: space-between }
+  .bar:has(.progress) h1 { display: none }
+}
+
+/* A phone on its side has the desk beside the picture, so that a glimpse is never scrolled away. */
+@media (min-width: 641px) and (max-height: 560px) {
+  main:has(.outdoors) { width: calc((100dvh - 3.5rem) * 590 / 520 + 21.5rem) }
+  .bar { min-height: 2.75rem }
+  .pips { display: none }
+  .outdoors { display: grid; grid-template-columns: minmax(0, 1fr) 20rem }
+  .desk { grid-template-columns: 100%; grid-template-rows: auto 1fr }
 }
 
 button.primary {
@@ -78,7 +94,7 @@ button.primary {
   font-weight: bold;
 }
 
-.bar button { border-color: #6f8784; background: none; color: var(--paper) }
+.bar button { flex: none; border: 1px solid #6f8784; background: none; color: var(--paper) }
 .bar button:hover { background: #fff2 }
 
 .report { --margin: clamp(1rem, 4vw, 2.5rem) }
@@ -99,6 +115,8 @@ button.primary {
 .workings p { margin: 0.75rem 0 0 }
 
 .report > section > .left-out { margin: 1rem 0 0; font-style: italic }
+
+.history > div { max-width: 40rem }
 
 .history [aria-current="true"] { font-weight: bold; text-decoration: none }
 

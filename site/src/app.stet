@@ -32,7 +32,7 @@ view Page() {
         />
       }
       :ledger => {
-        <Bar>"The ledger"</Bar>
+        <Bar><button class="small" on.click={game.go_to_gate()}>"New day"</button></Bar>
         <Report key={game.days.size} days={game.days}/>
       }
     }

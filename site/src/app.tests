@@ -1,7 +1,8 @@
 import test_tabs { css, open_tab, wait }
 
 import ./helpers {
-  appraise, goods_shown, lift_tarp, progress, start_day, wait_for_question, write_down,
+  appraise, day_one, goods_shown, lift_tarp, open_diary, progress, start_day, wait_for_question,
+  write_down,
 }
 
 with test_tabs
@@ -71,4 +72,29 @@ test "a diary that can't be read gives a fresh start" {
   tab.reload()
   tab.click("Open the bridge")
   expect progress(tab) == "Cart 1 of 12"
+}
+
+test "on a phone, either way up, the whole load is in view and nothing overflows" {
+  (width, height) = each((360, 700), (844, 390))
+  tab = open_tab("/?day=1")
+  tab.resize(width, height)
+  expect not tab.overflows_horizontally(css("html"))
+  tab.click("Open the bridge")
+  lift_tarp(tab)
+  scene = tab.bounding_box(css(".scene"))
+  goods = tab.bounding_boxes(css(".scene .good"))
+  expect goods.size == 16
+  for box in goods {
+    expect scene.x <= box.x and box.x + box.width <= scene.x + scene.width
+    expect 0.0 <= box.y and box.y + box.height <= F64(height)
+  }
+
+  ledger = open_diary([day_one, day_one])
+  ledger.resize(width, height)
+  expect not ledger.overflows_horizontally(css("html"))
+}
+
+test "clicking about at random breaks nothing" {
+  tab = open_diary([day_one])
+  tab.run_random_steps(60)
 }

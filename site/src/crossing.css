@@ -48,7 +48,7 @@ input {
   to { scale: 0 1 }
 }
 
-@media (max-width: 640px) {
-  .prompt { min-height: 10.5rem; padding-top: 1rem }
+@media (max-width: 640px), (max-height: 560px) {
+  .prompt { min-height: 10.5rem; padding-block: 1.25rem 0.5rem }
   .speech { font-size: 1.15rem }
 }

@@ -50,7 +50,7 @@ pub view Crossing(
     @stage = :covered
   }
 
-  <div class="booth">
+  <div class="booth outdoors">
     <Scene traffic={traffic} turn={turn} stage={@stage}/>
     <div class="desk">
       <PriceBoard/>

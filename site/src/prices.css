@@ -27,7 +27,7 @@ b {
   white-space: nowrap;
 }
 
-@media (max-width: 640px) {
+@media (max-width: 640px), (max-height: 560px) {
   .prices { gap: 0.5rem; padding: 0.4rem 0.5rem }
   li { grid-auto-flow: column; align-items: center; gap: 0.3rem; text-align: start; font-size: 0.85rem }
   svg { width: 2.1rem }

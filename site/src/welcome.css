@@ -9,9 +9,14 @@ p { max-width: none; margin: 0; font-size: 1.1rem; line-height: 1.4 }
 
 .invitation { color: var(--primary-text); font-size: 1rem; font-style: italic }
 
-@media (max-width: 640px) {
+@media (max-width: 640px), (max-height: 560px) {
   .briefing { padding: 1rem }
   p { font-size: 1rem }
   .segmented, .primary, #glimpse { width: 100% }
   .segmented button { flex: 1; padding-inline: 0.25rem }
+}
+
+@media (min-width: 641px) and (max-height: 560px) {
+  .briefing { gap: 0.4rem; padding-block: 0.5rem }
+  p, .invitation { font-size: 0.9rem; line-height: 1.25 }
 }

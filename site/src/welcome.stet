@@ -8,7 +8,7 @@ import ./rules/shift { Glimpse }
 pub view Welcome() {
   var glimpse = game.days.last()?.glimpse else Glimpse.look
 
-  <div class="booth">
+  <div class="booth outdoors">
     <Scene traffic={day.deal(0)} turn={0} stage={:glimpsing} greeting="HALT!"/>
     <div class="desk">
       <PriceBoard/>
@@ -32,7 +32,13 @@ pub view Welcome() {
               </button>
             }
           </div>
-          <button class="primary end" on.click={game.begin(@glimpse)}>"Open the bridge"</button>
+          <button
+            class="primary end"
+            autofocus={not game.days.is_empty()}
+            on.click={game.begin(@glimpse)}
+          >
+            "Open the bridge"
+          </button>
         </div>
       </div>
     </div>

@@ -30,8 +30,13 @@
   .shout { animation: burst 0.35s cubic-bezier(0.3, 1.8, 0.5, 1) }
 }
 
+/* A short window loses the arches before it loses the desk. */
+@media (min-width: 641px) and (min-height: 561px) {
+  .scene { max-height: calc(100dvh - 16rem) }
+}
+
 /* A phone shows part of the picture, and turns from the cart to the troll. */
-@media (max-width: 640px) {
+@media (max-width: 640px), (max-height: 560px) {
   .scene { aspect-ratio: 590 / 520 }
   .on-troll { translate: -410px 0 }
 

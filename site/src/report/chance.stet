@@ -11,7 +11,7 @@ const floor = 104
 fn reading(gain: Int, odds: Odds) -> Str {
   if gain <= 0 { return "So there's no sign that he pulled you." }
   if odds.are_long() { return "So luck is a poor explanation." }
-  "So luck could have done it. More days would tell you more."
+  "That's not rare enough to rule luck out. More days would tell you more."
 }
 
 pub view Chance(pairs: [Twins]) {

@@ -47,7 +47,7 @@ pub view History(days: [Shift], shown: Int, on.pick: Int) {
         <b>{pull_text(ledger.pull_percent(@all_pairs))}</b>
         "."
       </p>
-      <data_table.Table table={@table} label="All your days" cards={false} style.max-height="20rem">
+      <data_table.Table table={@table} label="All your days" style.max-height="36rem">
         view cell(row, field) {
           match field {
             "number" => <button

@@ -62,7 +62,8 @@ test "the troll can gain nothing, or lose" {
 
 test "another day can be put off, or begun" {
   tab = open_ledger(day_one)
-  tab.click("Work another day")
+  tab.click("New day")
+  expect tab.is_focused("Open the bridge")
   tab.click("Back to the ledger")
   expect totals(tab) == ["578", "690", "670", "16%"]
   tab.click("Work another day")
@@ -86,7 +87,7 @@ test "a link to a new day opens at the first screen, and one to a played day doe
 test "the luck of a day is counted and drawn" {
   tab = open_ledger(day_one)
   expect tab.texts(css(".chance b")) == ["4 of the 64"]
-  expect tab.has_text(css(".chance p"), "So luck could have done it.")
+  expect tab.has_text(css(".chance p"), "That's not rare enough to rule luck out.")
   expect tab.texts(css(".chance text")) == ["−126 coins", "0", "+126 coins"]
   expect tab.count(css(".chance circle")) == 64 and tab.count(css(".as-good")) == 4
   expect tab.count(css(".as-good[cx='368']")) == 2 and tab.count(css(".as-good[cx='382']")) == 2
