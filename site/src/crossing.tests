@@ -37,6 +37,7 @@ test "at each cart, the wheel, the shout and the question agree, and the goods a
   for turn, number in [44, 163, 58, 169, 37, 142, 148, 31, 156, 26, 52, 174] {
     expect progress(tab) == "Cart {turn + 1} of 12"
     lift_tarp(tab)
+    expect under_pointer(tab) == ""
     goods = goods_shown(tab)
     expect goods[0] * 3 + goods[1] * 7 + goods[2] * 12 == worths[turn]
     wait(5s)

@@ -26,7 +26,7 @@
 
 @media (prefers-reduced-motion: no-preference) {
   .rolling { animation: arrive 1.1s ease-out }
-  .leaving { animation: leave 1s ease-in }
+  .leaving { animation: leave 0.9s linear }
   .shout { animation: burst 0.35s cubic-bezier(0.3, 1.8, 0.5, 1) }
 }
 

@@ -11,13 +11,6 @@ import ./wagon { Donkey, Wagon }
 pub view Scene(traffic: Day, turn: Turn, stage: Stage, greeting: Str? = none) {
   live cart = traffic.cart(turn)
   live shout: Text? = if stage.is_shouted() { "{@cart.number}!" } else { greeting }
-  live spins = if stage.is_spun() { turn + 1 } else { turn }
-  live degrees = if @spins == 0 {
-    0
-  } else {
-    wheel.degrees_after(@spins, traffic.cart(@spins - 1).number)
-  }
-
   live label = if stage is :glimpsing {
     describe(@cart.load)
   } else {
@@ -48,7 +41,7 @@ pub view Scene(traffic: Day, turn: Turn, stage: Stage, greeting: Str? = none) {
         <Wagon turn={turn} load={@cart.load} is_open={stage is :glimpsing}/>
         <Donkey/>
       </g>
-      <g transform="translate(684 250)"><Spinner degrees={@degrees}/></g>
+      <g transform="translate(684 250)"><Spinner degrees={wheel_degrees(traffic, turn, stage)}/></g>
       <g transform="translate(884 412)">
         <Troll
           mood={if @shout is not none { :shouting } else { :calm }}
@@ -58,6 +51,16 @@ pub view Scene(traffic: Day, turn: Turn, stage: Stage, greeting: Str? = none) {
       if @shout is some(words) { <Shout words={words}/> }
     </g>
   </svg>
+}
+
+// Between spins the pointer rests on a peg, so that the last cart's number doesn't sway this one.
+fn wheel_degrees(traffic: Day, turn: Turn, stage: Stage) -> Int {
+  if stage.is_spun() {
+    return wheel.degrees_after(turn + 1, traffic.cart(turn).number)
+  }
+
+  last_stop = if turn == 0 { 0 } else { wheel.degrees_after(turn, traffic.cart(turn - 1).number) }
+  last_stop + wheel.segment_degrees / 2
 }
 
 // The goods are named in the order that they lie, since a tally would give the sum away.
