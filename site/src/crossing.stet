@@ -1,7 +1,7 @@
 // One cart's crossing, from its arrival to the player's estimate.
 import widgets/shortcuts { KeyCaps, Keys }
 
-import ./art/scene { Scene }
+import ./art/scene { Scene, describe }
 import ./prices { PriceBoard }
 import ./rules/day { Day, Turn }
 import ./rules/shift { Answer, Estimate, Glimpse, Guess, greatest_estimate, read_estimate }
@@ -66,6 +66,7 @@ pub view Crossing(
           }
           :glimpsing => {
             <p class="speech">"Quick! What's it all worth?"</p>
+            <p class="sr-only" role="alert">{describe(traffic.cart(turn).load)}</p>
             <div class="fuse" style.animation-duration="{glimpse.seconds}s"></div>
           }
           :spinning => <p class="speech">"The troll spins his wheel…"</p>

@@ -19,7 +19,9 @@ test "the goods show for four seconds, and only when the tarp is lifted" {
   wait(3900ms)
   expect goods_shown(tab) == [3, 7, 6]
   expect tab.name_of(css(".scene")).starts_with("On the cart: goose, barrel, goose, goose, barrel,")
+  expect tab.texts(role(:alert)) == [tab.name_of(css(".scene"))]
   wait(200ms)
+  expect tab.count(role(:alert)) == 0
   expect goods_shown(tab) == [0, 0, 0] and not tab.is_visible("Lift the tarp")
   expect tab.name_of(css(".scene")).starts_with("A covered cart")
 }

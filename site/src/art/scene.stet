@@ -64,7 +64,7 @@ fn wheel_degrees(traffic: Day, turn: Turn, stage: Stage) -> Int {
 }
 
 // The goods are named in the order that they lie, since a tally would give the sum away.
-fn describe(load: Load) -> Text {
+pub fn describe(load: Load) -> Text {
   names = load.places.filter_map(place => place.map(good => Text(good.singular)))
   "On the cart: {names.join(", ")}."
 }
