@@ -1,4 +1,4 @@
-import test_tabs { css }
+import test_tabs { BrowserTab, css }
 
 import ../helpers { day_one, open_diary, open_ledger }
 
@@ -27,4 +27,27 @@ test "an earlier day's ledger can be read again" {
 test "there's no table for a single day, or for days without a pair" {
   expect open_ledger(day_one).count(css(".history")) == 0
   expect open_diary([[], [100]]).count(css(".history")) == 0
+}
+
+fn play_and_close(tab: BrowserTab, glimpse: Str) {
+  tab.click("New day")
+  tab.click(glimpse)
+  tab.click("Open the bridge")
+  tab.click("Close early")
+  tab.click("Close the bridge")
+}
+
+fn link_to(tab: BrowserTab, day_name: Str) -> Text {
+  tab.click(day_name)
+  tab.click("Copy a link for a friend")
+  tab.copied() else panic("nothing was copied")
+}
+
+test "each new day has carts, a glimpse and a link of its own" {
+  tab = open_ledger(day_one)
+  play_and_close(tab, "A stare 8s")
+  play_and_close(tab, "A glance 2s")
+  expect tab.texts(css(".history td")).filter(cell => cell.ends_with("s")) == ["2s", "8s", "4s"]
+  (first, second, third) = (link_to(tab, "Day 1"), link_to(tab, "Day 2"), link_to(tab, "Day 3"))
+  expect first.ends_with("?day=1") and first != second and second != third
 }

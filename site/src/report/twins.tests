@@ -1,12 +1,13 @@
 import test_tabs { BrowserTab, css, wait }
 
-import ../helpers { day_one, open_ledger }
+import ../helpers { appraise, day_one, open_ledger, start_day, wait_for_question, write_down }
 
 with test_tabs
 
 test "each pair's card has its goods, its numbers and its estimates" {
   tab = open_ledger(day_one)
   expect tab.texts(css(".gain b")) == ["+35", "+30", "+25", "+29", "0", "−7"]
+  expect tab.texts(css(".gain.won b")) == ["+35", "+30", "+25", "+29"]
   expect tab.texts(css(".twins .low figcaption b")).join(" ")
     == "44 100 26 80 58 95 31 101 37 90 52 112"
   expect tab.texts(css(".twins .high figcaption b")).join(" ")
@@ -59,9 +60,27 @@ test "the ropes run from the troll's numbers to the estimates" {
     and coordinate(tab, ".low circle", "cx") == 206.0
   expect coordinate(tab, ".high line", "x1") == 290.0
     and coordinate(tab, ".high circle", "cx") == 258.5
+  expect coordinate(tab, ".low line", "x2") == 206.0
+    and coordinate(tab, ".high line", "x2") == 258.5
   expect coordinate(tab, ".worth", "x1") == 251.0
 }
 
 test "the greatest estimate stays on the line" {
   expect coordinate(open_ledger([252; 12]), ".low circle", "cx") == 356.0
+}
+
+test "a card has the replies that were given, even one that the estimate contradicts" {
+  tab = start_day()
+  appraise(tab, day_one[..6])
+  wait_for_question(tab)
+  tab.click("Less")
+  write_down(tab, "160")
+  tab.click("Close early")
+  tab.click("Close the bridge")
+  expect tab.texts(css(".twins figcaption span")) == [
+    "Cart 3: he shouted 58",
+    "You said more, then 95",
+    "Cart 7: he shouted 148",
+    "You said less, then 160",
+  ]
 }
