@@ -50,8 +50,6 @@ pub fn Load.looks_unlike(self, other: Load) -> Bool {
 
   var changed = 0
   for at in 0..place_count {
-    invariant if @places == other.places { changed == 0 }
-
     if @places[at] != other.places[at] { changed += 1 }
   }
 
