@@ -118,6 +118,8 @@ button.primary {
 
 .history > div { max-width: 40rem }
 
+.history :is(table, thead, tr, th, td), .history > div { --row-background: var(--paper); background: var(--paper) }
+
 .history [aria-current="true"] { font-weight: bold; text-decoration: none }
 
 .next { display: flex; flex-wrap: wrap; align-items: center; gap: 0.75rem; overflow-wrap: anywhere }
