@@ -1,18 +1,37 @@
 // Every day that a player has spent at the bridge, oldest first. This is what the browser saves.
 import json { Json }
 
-import ./day { Turn }
+import ./day { Turn, cart_count }
 import ./shift { Answer, Glimpse, Shift }
 
 pub type Diary { pub readonly days: List<Shift> = [] }
   // Only the latest day can be under way.
   claim every at in 0..@days.size - 1 { @days[at].is_over() }
+  // Whatever is done to a diary, no day is lost, swapped or reopened, and no answer is taken back.
+  claim every method {
+    every at, earlier in old @days { at < @days.size and carries_on(earlier, @days[at]) }
+  }
 
 pub Diary is Json
 
-pub fn Diary.new() -> Diary { Diary {} }
+spec fn carries_on(earlier: Shift, later: Shift) -> Bool {
+  later.seed == earlier.seed
+    and later.glimpse == earlier.glimpse
+    and (every turn, answer in earlier.answers { later.answers.get(turn) == answer })
+    and if earlier.is_over() { later.is_over() and later.answers == earlier.answers }
+}
 
-pub fn Diary.is_under_way(self) -> Bool { @days.last() is some(latest) and not latest.is_over() }
+pub fn Diary.new() -> Diary {
+  claim result.days.is_empty()
+
+  Diary {}
+}
+
+pub fn Diary.is_under_way(self) -> Bool {
+  claim result == any played in @days { not played.is_over() }
+
+  @days.last() is some(latest) and not latest.is_over()
+}
 
 pub fn Diary.has_played(self, seed: u32) -> Bool { @days.any(played => played.seed == seed) }
 
@@ -20,14 +39,26 @@ pub fn Diary.has_played(self, seed: u32) -> Bool { @days.any(played => played.se
 pub fn Diary.begin(edit self, seed: u32, glimpse: Glimpse) {
   claim @is_under_way()
   claim every at, earlier in old @days { @days.get(at) == earlier }
+  claim @days.size == old @days.size + if (old self).is_under_way() { 0 } else { 1 }
+  claim if @days.get(old @days.size) is some(today) {
+    today.seed == seed and today.glimpse == glimpse and today.answers.is_empty()
+  }
 
   if not @is_under_way() { @days.push(Shift(seed, glimpse)) }
 }
 
+// An answer is recorded just when the cart that it names is at the bridge, on the day that it
+// names.
 pub fn Diary.answer(edit self, seed: u32, turn: Turn, answer: Answer) {
   claim @days.size == old @days.size
   claim every at, earlier in old @days {
-    if earlier.is_over() or earlier.seed != seed { @days[at] == earlier }
+    if earlier.seed == seed and earlier.turn() == turn {
+      @days[at].answers == earlier.answers + [answer]
+        and @days[at].answers[turn] == answer
+        and @days[at].is_over() == (turn == cart_count - 1)
+    } else {
+      @days[at] == earlier
+    }
   }
 
   if @days.last()?.seed == seed { @days[@days.size - 1].answer(turn, answer) }
@@ -36,6 +67,9 @@ pub fn Diary.answer(edit self, seed: u32, turn: Turn, answer: Answer) {
 pub fn Diary.close(edit self, seed: u32) {
   claim @days.size == old @days.size
   claim every at, earlier in old @days { @days[at].answers == earlier.answers }
+  claim every at, earlier in old @days {
+    if earlier.seed == seed { @days[at].is_over() } else { @days[at] == earlier }
+  }
 
   if @days.last()?.seed == seed { @days[@days.size - 1].close() }
 }

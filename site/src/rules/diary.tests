@@ -19,3 +19,50 @@ test "a tab that's still on an earlier day can't answer for this one, or close i
   diary.close(1)
   expect diary.is_under_way() and diary.days.all(played => played.answers.is_empty())
 }
+
+test "an answer that's late, repeated or early doesn't land on another cart" {
+  var diary = Diary()
+  diary.begin(1, :look)
+  diary.answer(1, 0, hundred)
+  diary.answer(1, each(0, 2, 11), Answer { guess: :more, estimate: 7 })
+  expect diary.days.map(played => played.answers) == [[hundred]]
+}
+
+// With two seeds, steps often name the same day, and a seed is often played twice.
+type Seed = u32 where it < 2
+
+// A run of answers for one cart after another, so that some days reach their end.
+type Step = begin(Seed, Glimpse) | answer(Seed, from: Turn, to: Turn, Answer) | close(Seed)
+
+data Page { seed: u32, glimpse: Glimpse, answers: List<Answer> = [] }
+
+test "whatever several tabs send, the diary agrees with a plain model" (steps: List<Step>) {
+  var diary = Diary(), pages = List<Page>(), open_seed: u32? = none
+  for step in steps {
+    match step {
+      :begin(seed, glimpse) => {
+        diary.begin(seed, glimpse)
+        if open_seed is none {
+          pages.push(Page { seed, glimpse })
+          open_seed = seed
+        }
+      }
+      :answer(seed, from, to, answer) => for turn in from..=to {
+        diary.answer(seed, turn, answer)
+        if open_seed == seed and pages[pages.size - 1].answers.size == turn {
+          pages[pages.size - 1].answers.push(answer)
+          if turn == 11 { open_seed = none }
+        }
+      }
+      :close(seed) => {
+        diary.close(seed)
+        if open_seed == seed { open_seed = none }
+      }
+    }
+
+    expect diary.days.map(it => Page { seed: it.seed, glimpse: it.glimpse, answers: it.answers })
+      == pages
+    expect diary.is_under_way() == (open_seed is not none)
+    expect diary.has_played(1) == pages.any(page => page.seed == 1)
+  }
+}

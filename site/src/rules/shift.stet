@@ -40,6 +40,9 @@ pub fn Shift.new(seed: u32, glimpse: Glimpse) -> Shift { Shift { seed, glimpse }
 
 // The cart that's at the bridge, or none once the day is over.
 pub fn Shift.turn(self) -> Turn? {
+  claim (result is none) == (@is_closed or @answers.size == cart_count)
+  claim if result is some(turn) { turn == @answers.size }
+
   if @is_closed { none } else { Turn.of(@answers.size) }
 }
 
@@ -57,7 +60,7 @@ pub fn Shift.answer(edit self, turn: Turn, answer: Answer) {
 }
 
 pub fn Shift.close(edit self) {
-  claim @is_over() and @answers == old @answers and @seed == old @seed
+  claim @is_over() and identical(self, Shift { ..old self, is_closed: true })
 
   @is_closed = true
 }
