@@ -4,7 +4,11 @@ import ./crossing { Crossing }
 import ./game
 import ./report/report { Report }
 import ./rules/day { Turn, cart_count }
+import ./rules/diary { Diary }
 import ./welcome { Welcome }
+
+// A day can't be reopened, so nothing on the page closes one unless the player has said yes.
+claim before Diary.close { dialog.confirm returned true }
 
 view Page() {
   <main class="light">

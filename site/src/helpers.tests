@@ -39,21 +39,29 @@ pub fn progress(tab: BrowserTab) -> Text { tab.texts(css(".progress")).join("") 
 // The estimates that rules/ledger.tests adds up by hand.
 pub const day_one = [100, 110, 95, 130, 90, 105, 120, 101, 135, 80, 112, 90]
 
-fn saved_day(estimates: [Int]) -> Text {
+// A day as the browser saves it, with "more" as each reply.
+pub fn saved_day(seed: u32, estimates: [Int], is_closed: Bool = true) -> Text {
   answers = estimates.map(estimate => `{"guess":"more","estimate":` + "{estimate}}").join(",")
-  `{"seed":1,"glimpse":"look","is_closed":true,"answers":[` + answers + "]}"
+  `{"seed":`
+    + "{seed}"
+    + `,"glimpse":"look","answers":[`
+    + answers
+    + `],"is_closed":`
+    + "{is_closed}}"
+}
+
+pub fn saved_diary(days: [Text]) -> Text { `{"days":[` + days.join(",") + "]}" }
+
+pub fn open_saved(days: [Text]) -> BrowserTab {
+  tab = open_tab("/")
+  tab.store(:local, "diary", saved_diary(days))
+  tab.reload()
+  tab
 }
 
 // Opens the page on a diary whose days are all day 1, each closed after its own estimates.
 pub fn open_diary(days: [List<Int>]) -> BrowserTab {
-  tab = open_tab("/")
-  tab.store(
-    :local,
-    "diary",
-    `{"days":[` + days.map(estimates => saved_day(estimates)).join(",") + "]}",
-  )
-  tab.reload()
-  tab
+  open_saved(days.map(estimates => saved_day(1, estimates)))
 }
 
 pub fn open_ledger(estimates: [Int]) -> BrowserTab { open_diary([estimates]) }

@@ -1,0 +1,83 @@
+import test_tabs { BrowserTab, css, open_tab }
+
+import ./helpers {
+  appraise, open_saved, progress, saved_day, saved_diary, start_day, wait_for_question, write_down,
+}
+
+with test_tabs
+
+// A tab that's asleep doesn't hear what the others save.
+fn save_unheard(tab: BrowserTab, latest: [Text]) {
+  tab.store(:local, "diary", saved_diary(latest), is_heard: false)
+}
+
+fn has_saved(tab: BrowserTab, latest: [Text]) -> Bool {
+  tab.stored(:local, "diary") == saved_diary(latest)
+}
+
+test "an answer is saved with its own day and cart" {
+  tab = open_saved([saved_day(1, [90]), saved_day(2, [100], is_closed: false)])
+  appraise(tab, [110])
+  expect has_saved(tab, [saved_day(1, [90]), saved_day(2, [100, 110], is_closed: false)])
+}
+
+test "a late answer from a tab that slept doesn't land on the next cart" {
+  tab = start_day()
+  wait_for_question(tab)
+  tab.click("Less")
+  latest = [saved_day(1, [100], is_closed: false)]
+  save_unheard(tab, latest)
+  write_down(tab, "7")
+  expect has_saved(tab, latest) and progress(tab) == "Cart 2 of 12"
+}
+
+test "nor does it land on the same cart of the next day" {
+  tab = start_day()
+  wait_for_question(tab)
+  tab.click("Less")
+  latest = [saved_day(1, []), saved_day(2, [], is_closed: false)]
+  save_unheard(tab, latest)
+  write_down(tab, "7")
+  expect has_saved(tab, latest) and not tab.is_visible("Write it down")
+}
+
+test "a yes to closing one day doesn't close the next, which another tab has begun" {
+  tab = start_day()
+  tab.click("Close early")
+  latest = [saved_day(1, []), saved_day(2, [100], is_closed: false)]
+  tab.store(:local, "diary", saved_diary(latest), is_heard: each(true, false))
+  tab.click("Close the bridge")
+  expect has_saved(tab, latest) and progress(tab) == "Cart 2 of 12"
+}
+
+test "opening the bridge in a tab that slept joins the day that's under way" {
+  tab = open_tab("/?day=1")
+  latest = [saved_day(2, [100], is_closed: false)]
+  save_unheard(tab, latest)
+  tab.click("Open the bridge")
+  expect has_saved(tab, latest) and progress(tab) == "Cart 2 of 12"
+}
+
+test "a day under way comes before a friend's link, which is offered afterward" {
+  tab = open_saved([saved_day(2, [100], is_closed: false)])
+  tab.visit("/?day=1")
+  expect progress(tab) == "Cart 2 of 12"
+  tab.click("Close early")
+  tab.click("Close the bridge")
+  tab.click("Work another day")
+  tab.click("Open the bridge")
+  expect has_saved(tab, [saved_day(2, [100]), saved_day(1, [], is_closed: false)])
+}
+
+test "a saved diary that breaks the rules isn't played on, and is set aside" {
+  broken: List<Text> = each(
+    [saved_day(1, [100; 13])],
+    [saved_day(1, [253])],
+    [saved_day(1, [100], is_closed: false), saved_day(2, [100], is_closed: false)],
+  )
+  tab = open_saved(broken)
+  expect tab.count(css(".report")) == 0
+  tab.click("Open the bridge")
+  expect progress(tab) == "Cart 1 of 12"
+  expect tab.stored(:local, "diary.unread") == saved_diary(broken)
+}
