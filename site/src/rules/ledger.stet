@@ -4,15 +4,26 @@ import ./shift { Answer, Shift }
 
 pub data Entry { turn: Turn, cart: Cart, answer: Answer }
 
-// A completed pair: the cart that got the low number, and the one that got the high.
-pub data Twins { low: Entry, high: Entry }
+// A completed pair: the cart that got the low number, and the one that got the high. Only this file
+// can make one, so no total can take in a cart without its twin.
+pub type Twins { pub readonly low: Entry, pub readonly high: Entry }
+  claim @low.cart.load.worth() == @high.cart.load.worth()
+  claim @low.cart.number < @low.cart.load.worth() < @high.cart.number
 
 pub fn Twins.first_turn(self) -> Turn { min(@low.turn, @high.turn) }
 
-pub fn Twins.worth(self) -> Int { @low.cart.load.worth() }
+pub fn Twins.worth(self) -> Int {
+  claim result == @low.cart.load.worth() and result == @high.cart.load.worth()
+
+  @low.cart.load.worth()
+}
 
 // How much more the same goods were said to be worth after the high number.
-pub fn Twins.gain(self) -> Int { Int(@high.answer.estimate) - @low.answer.estimate }
+pub fn Twins.gain(self) -> Int {
+  claim @low.answer.estimate + result == @high.answer.estimate
+
+  Int(@high.answer.estimate) - @low.answer.estimate
+}
 
 pub fn Twins.number_gap(self) -> Int { @high.cart.number - @low.cart.number }
 
@@ -22,21 +33,32 @@ spec fn was_appraised(entry: Entry, traffic: Day, answers: [Answer]) -> Bool {
     and identical(entry.cart, traffic.cart(entry.turn))
 }
 
-pub fn completed_pairs(traffic: Day, answers: [Answer]) -> List<Twins> {
-  // Each is a true pair, with the answers that were given for its own two carts.
-  claim every twins in result {
+spec fn is_paired(traffic: Day, answers: [Answer], turn: Turn) -> Bool {
+  turn < answers.size and traffic.twin_of(turn) < answers.size
+}
+
+// Each is a true pair, with the answers that were given for its own two carts.
+spec fn are_true_pairs(pairs: [Twins], traffic: Day, answers: [Answer]) -> Bool {
+  every twins in pairs {
     was_appraised(twins.low, traffic, answers)
       and was_appraised(twins.high, traffic, answers)
       and traffic.twin_of(twins.low.turn) == twins.high.turn
       and twins.low.cart.is_low()
       and twins.high.cart.is_high()
   }
+}
 
-  // No completed pair is left out, and none is counted twice.
-  claim every turn in 0..pair_count {
-    result.count(twins => twins.first_turn() == turn)
+// No completed pair is left out, and none is counted twice.
+spec fn has_each_pair_once(pairs: [Twins], traffic: Day, answers: [Answer]) -> Bool {
+  every turn in 0..pair_count {
+    pairs.count(twins => twins.first_turn() == turn)
       == if traffic.twin_of(turn) < answers.size { 1 } else { 0 }
   }
+}
+
+pub fn completed_pairs(traffic: Day, answers: [Answer]) -> List<Twins> {
+  claim are_true_pairs(result, traffic, answers)
+  claim has_each_pair_once(result, traffic, answers)
 
   var found = List<Twins>()
   for turn in 0..pair_count {
@@ -65,7 +87,16 @@ fn entry_at(traffic: Day, answers: [Answer], turn: Turn) -> Entry? {
 }
 
 pub fn pairs_of(played: Shift) -> List<Twins> {
-  completed_pairs(day.deal(played.seed), played.answers)
+  spec traffic = day.deal(played.seed)
+  claim are_true_pairs(result, traffic, played.answers)
+  claim has_each_pair_once(result, traffic, played.answers)
+
+  // There's a pair to show, and so a pull, just when some cart and its twin were both appraised.
+  claim result.is_empty() == every turn: Turn { not is_paired(traffic, played.answers, turn) }
+
+  pairs = completed_pairs(day.deal(played.seed), played.answers)
+  prove if pairs.first() is some(twins) { is_paired(traffic, played.answers, twins.low.turn) }
+  pairs
 }
 
 // The coins that the troll gained by speaking first.
@@ -82,23 +113,53 @@ pub fn total_gain(pairs: [Twins]) -> Int {
 }
 
 pub fn paid_after_high(pairs: [Twins]) -> Int {
+  claim result == pairs.sum(twins => twins.high.answer.estimate)
+
   pairs.sum(twins => Int(twins.high.answer.estimate))
 }
 
-pub fn paid_after_low(pairs: [Twins]) -> Int { pairs.sum(twins => Int(twins.low.answer.estimate)) }
+pub fn paid_after_low(pairs: [Twins]) -> Int {
+  claim result == pairs.sum(twins => twins.low.answer.estimate)
 
-pub fn total_worth(pairs: [Twins]) -> Int { pairs.sum(twins => twins.worth()) }
+  pairs.sum(twins => Int(twins.low.answer.estimate))
+}
 
-pub fn total_number_gap(pairs: [Twins]) -> Int { pairs.sum(twins => twins.number_gap()) }
+// Each load counts once, so this is what either of the totals above would be with no mistakes.
+pub fn total_worth(pairs: [Twins]) -> Int {
+  claim result == pairs.sum(twins => twins.high.cart.load.worth())
+
+  pairs.sum(twins => twins.worth())
+}
+
+pub fn total_number_gap(pairs: [Twins]) -> Int {
+  claim result
+    == pairs.sum(twins => twins.high.cart.number) - pairs.sum(twins => twins.low.cart.number)
+  claim (result > 0) == not pairs.is_empty()
+
+  pairs.sum(twins => twins.number_gap())
+}
 
 // The troll's pull: the coins that the estimates moved for each hundred that his numbers moved, to
 // the nearest whole one. It's 0 for a player who ignores him, and 100 for one who repeats him.
 pub fn pull_percent(pairs: [Twins]) -> Int? {
   spec gap = total_number_gap(pairs)
   claim (result is none) == (gap <= 0)
+  claim (result is none) == pairs.is_empty()
   claim if result is some(percent) { 2 * (100 * total_gain(pairs) - percent * gap).abs() <= gap }
+
+  // Nobody is told that they were pulled in a direction that their estimates didn't move.
+  claim if result is some(percent) {
+    (if percent > 0 { total_gain(pairs) > 0 }) and (if percent < 0 { total_gain(pairs) < 0 })
+  }
+
+  claim if not pairs.is_empty() and pairs.all(twins => repeats_troll(twins)) { result == 100 }
 
   numbers_moved = total_number_gap(pairs)
   if numbers_moved <= 0 { return none }
   (200 * total_gain(pairs) + numbers_moved).floor_div(2 * numbers_moved)
+}
+
+spec fn repeats_troll(twins: Twins) -> Bool {
+  twins.low.answer.estimate == twins.low.cart.number
+    and twins.high.answer.estimate == twins.high.cart.number
 }

@@ -27,6 +27,13 @@ test "a cart whose twin hasn't been appraised counts for nothing" {
   expect (total_gain(pairs), total_number_gap(pairs), pull_percent(pairs)) == (54, 228, some(24))
 }
 
+test "a pull is rounded to the nearest percent, and may pass 100 either way" {
+  // The first pair to be completed on day 1 is 2 and 6, whose numbers are 90 apart.
+  (after_high, pull) = each((100, 0), (104, 4), (105, 6), (96, -4), (95, -6), (252, 169), (0, -111))
+  answers = answers_of([100, 100, 100, 100, 100, 100, after_high])
+  expect pull_percent(completed_pairs(day.deal(1), answers)) == pull
+}
+
 fn play(seed: u32, estimate_at: fn(Turn, Cart) -> Int) -> List<Twins> {
   traffic = day.deal(seed)
   completed_pairs(
