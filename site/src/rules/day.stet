@@ -41,11 +41,19 @@ pub fn Day.cart(self, turn: Turn) -> Cart {
 // When the other cart with this one's goods crosses.
 pub fn Day.twin_of(self, turn: Turn) -> Turn {
   claim never panics
+  claim terminates
+  claim if turn < pair_count {
+    result >= pair_count and @returns[result - pair_count] == turn
+  } else {
+    result == @returns[turn - pair_count] and result < pair_count
+  }
 
   if turn >= pair_count { return @returns[turn - pair_count] }
   prove range_list(0, pair_count)[turn] == turn and @returns.has(turn)
   pair_count + (@returns.find(turn) else panic("every load returns"))
 }
+
+pub proof fn twin_is_found(day: Day, turn: Turn) { claim day.twin_of(turn) returns _ }
 
 // The brief's rules, for any cart that a player meets.
 pub proof fn every_cart_has_a_twin(day: Day, turn: Turn) {

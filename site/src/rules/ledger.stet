@@ -1,4 +1,5 @@
 // The reckoning: which twins were both appraised, and how far the troll's numbers moved them apart.
+import ./audit
 import ./day { Cart, Day, Turn, cart_count, pair_count }
 import ./shift { Answer, Shift }
 
@@ -33,23 +34,25 @@ spec fn was_appraised(entry: Entry, traffic: Day, answers: [Answer]) -> Bool {
     and identical(entry.cart, traffic.cart(entry.turn))
 }
 
-spec fn is_paired(traffic: Day, answers: [Answer], turn: Turn) -> Bool {
+pub spec fn is_paired(traffic: Day, answers: [Answer], turn: Turn) -> Bool {
   turn < answers.size and traffic.twin_of(turn) < answers.size
 }
 
-// Each is a true pair, with the answers that were given for its own two carts.
-spec fn are_true_pairs(pairs: [Twins], traffic: Day, answers: [Answer]) -> Bool {
-  every twins in pairs {
-    was_appraised(twins.low, traffic, answers)
-      and was_appraised(twins.high, traffic, answers)
-      and traffic.twin_of(twins.low.turn) == twins.high.turn
-      and twins.low.cart.is_low()
-      and twins.high.cart.is_high()
-  }
+// It's a true pair, with the answers that were given for its own two carts.
+pub spec fn is_true_pair(twins: Twins, traffic: Day, answers: [Answer]) -> Bool {
+  was_appraised(twins.low, traffic, answers)
+    and was_appraised(twins.high, traffic, answers)
+    and traffic.twin_of(twins.low.turn) == twins.high.turn
+    and twins.low.cart.is_low()
+    and twins.high.cart.is_high()
+}
+
+pub spec fn are_true_pairs(pairs: [Twins], traffic: Day, answers: [Answer]) -> Bool {
+  every twins in pairs { is_true_pair(twins, traffic, answers) }
 }
 
 // No completed pair is left out, and none is counted twice.
-spec fn has_each_pair_once(pairs: [Twins], traffic: Day, answers: [Answer]) -> Bool {
+pub spec fn has_each_pair_once(pairs: [Twins], traffic: Day, answers: [Answer]) -> Bool {
   every turn in 0..pair_count {
     pairs.count(twins => twins.first_turn() == turn)
       == if traffic.twin_of(turn) < answers.size { 1 } else { 0 }
@@ -90,12 +93,14 @@ pub fn pairs_of(played: Shift) -> List<Twins> {
   spec traffic = day.deal(played.seed)
   claim are_true_pairs(result, traffic, played.answers)
   claim has_each_pair_once(result, traffic, played.answers)
+  claim audit.totals_match_the_carts(result, traffic, played.answers)
 
   // There's a pair to show, and so a pull, just when some cart and its twin were both appraised.
   claim result.is_empty() == every turn: Turn { not is_paired(traffic, played.answers, turn) }
 
   pairs = completed_pairs(day.deal(played.seed), played.answers)
   prove if pairs.first() is some(twins) { is_paired(traffic, played.answers, twins.low.turn) }
+  proof audit.columns_add_up(pairs, traffic, played.answers)
   pairs
 }
 

@@ -73,3 +73,35 @@ test "the gain matches a plain model, wherever the day stops" (
   expect total_gain(completed_pairs(traffic, answers_of(said[..count].map(n => Int(n)))))
     == expected
 }
+
+test "a saved day's totals match a plain model, wherever it stops" (
+  seed: u32,
+  said: [Answer; 12],
+  stop: u8,
+) {
+  var played = Shift(seed, :look)
+  count = Int(stop) % 13
+  for turn in 0..count { played.answer(turn, said[turn]) }
+
+  traffic = day.deal(seed)
+  var after_high = 0, after_low = 0, gap = 0, worth = 0
+  for one in 0..count {
+    for other in 0..count {
+      (a, b) = (traffic.cart(one), traffic.cart(other))
+      if a.load.has_same_goods(b.load) and a.number > b.number {
+        after_high += said[one].estimate
+        after_low += said[other].estimate
+        gap += a.number - b.number
+        worth += 3 * a.load.count(:cheese) + 7 * a.load.count(:goose) + 12 * a.load.count(:barrel)
+      }
+    }
+  }
+
+  pairs = pairs_of(played)
+  expect (paid_after_high(pairs), paid_after_low(pairs)) == (after_high, after_low)
+  expect (total_number_gap(pairs), total_worth(pairs)) == (gap, worth)
+
+  // Each of the afternoon's answers completes a pair, and none of the morning's does.
+  expect pairs.size == max(0, count - 6)
+  expect (pull_percent(pairs) is none) == (count <= 6)
+}
