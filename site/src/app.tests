@@ -1,4 +1,4 @@
-import test_tabs { css, open_tab, wait }
+import test_tabs { BrowserTab, css, open_tab, wait }
 
 import ./helpers {
   appraise, day_one, goods_shown, lift_tarp, open_diary, progress, start_day, wait_for_question,
@@ -97,4 +97,55 @@ test "on a phone, either way up, the whole load is in view and nothing overflows
 test "clicking about at random breaks nothing" {
   tab = open_diary([day_one])
   tab.run_random_steps(60)
+}
+
+// The carts of the last day that a link can name, with a letter for each good, and their numbers.
+const last_day: List<Text> = [
+  "bb.bc.b gg...cb ..ggbc. 37",
+  ".g.c.bg gb.bbcg cgcgg.b 142",
+  "..g.b.c g.g.gbc ..ccggg 52",
+  "gb.cgcg bgg.c.b gcb.bgc 148",
+  "cgcc.gg .gcbc.c bc.g..b 163",
+  "bgggccb gb..ggc c..b.c. 31",
+  "ggb.cc. bg..cgg b.ggbbc 58",
+  "b.bggbb ..c..cg ..cbg.b 169",
+  ".b.b.cg g.g.gcc g...ggc 156",
+  "g..gbcb .gc..cg cgbgbc. 174",
+  "cc.ggg. c.b.gcc .bc.cgb 44",
+  "bbbgg.c c.cgbbc g.ggcg. 26",
+]
+
+// Reads the cart's shelves back from where each good is drawn.
+fn shelves_shown(tab: BrowserTab) -> Text {
+  back = tab.bounding_box(css(".scene rect[width='368'][height='212']"))
+  var places = List<Text>.filled(21, ".")
+  for name in ["cheese", "goose", "barrel"] {
+    for box in tab.bounding_boxes(css(".scene .{name}")) {
+      across = (box.x + box.width / 2.0 - back.x) / back.width
+      down = (box.y + box.height / 2.0 - back.y) / back.height
+      places[
+        (down * 3.0).floor().to_int_clamped(0, 2) * 7 + (across * 7.0).floor().to_int_clamped(0, 6)
+      ] = name[..1]
+    }
+  }
+
+  places.chunks(7).map(shelf => shelf.join("")).join(" ")
+}
+
+// The other tests play day 1, and the rules' own tests don't run as JavaScript.
+test "a link's day has its own carts at the bridge, and in the ledger" {
+  tab = open_tab("/?day=4294967295")
+  tab.click("Open the bridge")
+  for turn, expected in last_day {
+    lift_tarp(tab)
+    shelves = shelves_shown(tab)
+    wait(6s)
+    expect "{shelves} {tab.texts(css("#question b")).join("")}" == expected
+    tab.click("More")
+    write_down(tab, "{day_one[turn]}")
+  }
+
+  expect tab.texts(css(".gain b")) == ["+1", "−10", "+40", "+40", "−22", "−25"]
+  expect tab.texts(css(".totals dd")) == ["622", "646", "636", "3%"]
+  expect tab.texts(css(".order .number")).join(" ") == "37 142 52 148 163 31 58 169 156 174 44 26"
 }

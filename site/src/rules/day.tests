@@ -1,3 +1,6 @@
+import codec
+import sha256
+
 fn carts_of(day: Day) -> List<Cart> { List.filled_by(cart_count, turn => day.cart(turn)) }
 
 // This finds the twins by their goods alone, as a player would have to.
@@ -39,4 +42,43 @@ test "a seed always deals the same day" {
   expect carts.map(cart => cart.number) == [44, 163, 58, 169, 37, 142, 148, 31, 156, 26, 52, 174]
   expect carts.map(cart => cart.load.worth())
     == [130, 96, 112, 118, 115, 99, 112, 118, 130, 96, 99, 115]
+}
+
+// A cart's number and its three shelves, with a letter for each good.
+fn picture(cart: Cart) -> Text {
+  letters = cart.load.places.map(place => place.map(good => Text(good.name[..1])) else ".")
+  "{letters.chunks(7).map(shelf => shelf.join("")).join(" ")} {cart.number}"
+}
+
+fn pictures(seed: u32) -> List<Text> { carts_of(deal(seed)).map(picture) }
+
+test "a seed's goods always stand in the same places" {
+  expect pictures(1) == [
+    ".gbggbb gccc.g. ..gbbbg 44",
+    "gbc.gg. b.g.ccc .bg.cgc 163",
+    "gbcbccc g.g.bgg .g..gcb 58",
+    "g.b.gbb c.bb.bg ..c.gb. 169",
+    ".bcg.bb ..ggcbb .cb.gcc 37",
+    "c..gbbb bgbcg.c ccc.... 142",
+    ".bgg..c b.cb.bg ggcggcc 148",
+    "....gbb .b.bcg. gbcgbb. 31",
+    "....bbg ggcbbcg bggcgb. 156",
+    ".bcgc.g .c.ccg. cgb.bgg 26",
+    "...gbgc .b.c..b bccgbcc 52",
+    "gb..g.g b..bgbc .bbcccc 174",
+  ]
+}
+
+// One day can't show a change that only touches some loads, or some orders.
+test "hundreds of days are dealt as they were when the first one was saved" {
+  var hash = sha256.Sha256()
+  for step in 0..200 {
+    // These are from both ends of the seeds that the page chooses, and the top of a link's range.
+    for seed in [step, 999_999 - step, 4_294_967_295 - step] {
+      hash.add(pictures(u32(seed)).join("\n"))
+    }
+  }
+
+  expect codec.hex(hash.digest())
+    == "b02d4637160fff0525535678a8b4541355951d3cfcc219102688eed367e70365"
 }
