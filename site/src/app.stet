@@ -3,9 +3,12 @@ import widgets/dialog
 import ./crossing { Crossing }
 import ./game
 import ./report/report { Report }
+import ./report/share { BrowserCopier, Copier }
 import ./rules/day { Turn, cart_count }
 import ./rules/diary { Diary }
 import ./welcome { Welcome }
+
+with Copier = BrowserCopier {}
 
 // A day can't be reopened, so nothing on the page closes one unless the player has said yes.
 claim before Diary.close { dialog.confirm returned true }

@@ -1,6 +1,21 @@
 // A link that deals a friend the same day. It says nothing about the twins.
 import browser
 
+// A test's browser never refuses to copy, so the clipboard is behind a port that a test can fake.
+pub port Copier {
+  copy_text(text: Str) within forever -> copied | refused
+}
+
+pub data BrowserCopier {}
+
+pub BrowserCopier is Copier {
+  fn copy_text(self, text: Str) -> Copier.copy_text {
+    claim (result is :copied) == Clipboard.write(text) returned true
+
+    if await Clipboard.write(text) { :copied } else { :refused }
+  }
+}
+
 pub view Share(seed: u32) {
   // A browser may refuse to copy, and then the link is shown to be copied by hand.
   var refused_link: Text? = none
@@ -10,7 +25,7 @@ pub view Share(seed: u32) {
     skip if running
 
     link = "{window.location.origin}{window.location.pathname}?day={seed}"
-    @is_copied = await Clipboard.write(link)
+    @is_copied = (await Copier.copy_text(link)) is :copied
     @refused_link = if @is_copied { none } else { link }
   }
 

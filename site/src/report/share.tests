@@ -1,0 +1,37 @@
+import test_tabs { BrowserTab, css, wait }
+
+import ../helpers { day_one, open_saved, saved_day }
+
+// It gives these replies in turn.
+type FakeCopier { replies: List<Copier.copy_text> }
+
+FakeCopier is Copier {
+  fn copy_text(edit self, _text: Str) -> Copier.copy_text { @replies.remove(0) }
+}
+
+const copied = "Copied. They'll get the same carts, so don't tell them the trick."
+const by_hand = "Copy this by hand: https://page.test/?day=77"
+
+fn notice(tab: BrowserTab) -> Text { tab.texts(css(".next [role=status]")).join("") }
+
+test "a link that the browser won't copy is shown, and stays until it's been copied"
+    with test_tabs, Copier = FakeCopier { replies: [:refused, :copied, :refused] } {
+  tab = open_saved([saved_day(77, day_one)])
+  expect notice(tab) == ""
+  for expected in [by_hand, copied, by_hand] {
+    tab.click("Copy a link for a friend")
+    wait(1m)
+    expect notice(tab) == expected
+  }
+}
+
+test "a link to copy by hand goes when another day's ledger is shown"
+    with test_tabs, Copier = FakeCopier { replies: [:refused, :refused] } {
+  tab = open_saved([saved_day(5, day_one), saved_day(77, day_one)])
+  tab.click("Copy a link for a friend")
+  expect notice(tab).ends_with("/?day=77")
+  tab.click("Day 1")
+  expect notice(tab) == ""
+  tab.click("Copy a link for a friend")
+  expect notice(tab).ends_with("/?day=5")
+}
