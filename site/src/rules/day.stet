@@ -68,6 +68,17 @@ pub proof fn every_cart_has_a_twin(day: Day, turn: Turn) {
   claim min(cart.number, twin.number) < cart.load.worth() < max(cart.number, twin.number)
 }
 
+// The first six carts that a player meets are each the first of a pair, and just three of them get
+// a number above their worth.
+pub proof fn order_is_balanced(day: Day) {
+  claim every turn: Turn { (turn < day.twin_of(turn)) == (turn < 6) }
+  claim range_list(0, 6).count(turn => is_over_worth(day, turn)) == 3
+}
+
+spec fn is_over_worth(day: Day, turn: Int) -> Bool {
+  0 <= turn < cart_count and day.cart(turn).number > day.cart(turn).load.worth()
+}
+
 // The same seed always gives the same day, which is how a day is saved and shared.
 pub fn deal(seed: u32) -> Day {
   var rng = random.new(seed)
