@@ -29,6 +29,23 @@ test "a glimpse lasts as long as its button says" {
   expect goods_shown(tab) == [0, 0, 0]
 }
 
+test "a twin gets the same glimpse after a reload, and the next day offers it again" {
+  tab = open_tab("/?day=1")
+  tab.click("A glance 2s")
+  tab.click("Open the bridge")
+  appraise(tab, day_one[..8])
+  tab.reload()
+  lift_tarp(tab)
+  wait(1900ms)
+  expect goods_shown(tab) == [3, 7, 6]
+  wait(200ms)
+  expect goods_shown(tab) == [0, 0, 0]
+  tab.click("Close early")
+  tab.click("Close the bridge")
+  tab.click("New day")
+  expect tab.texts(css("[aria-pressed=true]")) == ["A glance 2s"]
+}
+
 test "a reload keeps the answers, and starts the present cart again" {
   tab = start_day()
   appraise(tab, [100, 110])
@@ -115,12 +132,12 @@ const last_day: List<Text> = [
   "bbbgg.c c.cgbbc g.ggcg. 26",
 ]
 
-// Reads the cart's shelves back from where each good is drawn.
-fn shelves_shown(tab: BrowserTab) -> Text {
-  back = tab.bounding_box(css(".scene rect[width='368'][height='212']"))
+// Reads a cart's shelves back from where each good is drawn.
+fn shelves_shown(tab: BrowserTab, cart: Str) -> Text {
+  back = tab.bounding_box(css("{cart} rect[width='368'][height='212']"))
   var places = List<Text>.filled(21, ".")
   for name in ["cheese", "goose", "barrel"] {
-    for box in tab.bounding_boxes(css(".scene .{name}")) {
+    for box in tab.bounding_boxes(css("{cart} .{name}")) {
       across = (box.x + box.width / 2.0 - back.x) / back.width
       down = (box.y + box.height / 2.0 - back.y) / back.height
       places[
@@ -134,15 +151,21 @@ fn shelves_shown(tab: BrowserTab) -> Text {
 
 // The other tests play day 1, and the rules' own tests don't run as JavaScript.
 test "a link's day has its own carts at the bridge, and in the ledger" {
+  set_time_limit(2m)
   tab = open_tab("/?day=4294967295")
   tab.click("Open the bridge")
   for turn, expected in last_day {
     lift_tarp(tab)
-    shelves = shelves_shown(tab)
+    shelves = shelves_shown(tab, ".scene")
     wait(6s)
     expect "{shelves} {tab.texts(css("#question b")).join("")}" == expected
     tab.click("More")
     write_down(tab, "{day_one[turn]}")
+  }
+
+  for at, (low, high) in [(0, 7), (6, 1), (2, 8), (11, 3), (10, 4), (5, 9)] {
+    expect last_day[low].starts_with(shelves_shown(tab, ".twins:nth-child({at + 1}) figure.low"))
+    expect last_day[high].starts_with(shelves_shown(tab, ".twins:nth-child({at + 1}) figure.high"))
   }
 
   expect tab.texts(css(".gain b")) == ["+1", "−10", "+40", "+40", "−22", "−25"]

@@ -1,6 +1,6 @@
 import test_tabs { BrowserTab, css }
 
-import ../helpers { day_one, open_diary, open_ledger }
+import ../helpers { day_one, open_diary, open_ledger, open_saved, saved_day }
 
 with test_tabs
 
@@ -14,6 +14,19 @@ test "each day has a row, and the overall pull weighs every pair alike" {
 
   // That's 112 - 20 coins, over 704 + 90.
   expect tab.is_visible("Over 7 completed pairs, the troll is 92 coins up, with a pull of 12%.")
+}
+
+// The second day's carts are listed in app.tests. Its pairs are 6 and 1, and 0 and 7.
+test "each day is reckoned by its own carts, and the troll can be down overall" {
+  contrary = saved_day(4_294_967_295, [250, 0, 100, 100, 100, 100, 200, 50])
+  tab = open_saved([saved_day(1, day_one), contrary])
+  expect tab.texts(css(".history td")).filter(cell => not cell.is_empty()) == [
+    "Day 2", "4s", "2", "−400", "−185%",
+    "Day 1", "4s", "6", "+112", "16%",
+  ]
+
+  // That's 112 - 400 coins, over 704 + 216.
+  expect tab.is_visible("Over 8 completed pairs, the troll is 288 coins down, with a pull of −31%.")
 }
 
 test "an earlier day's ledger can be read again" {

@@ -1,6 +1,9 @@
 import test_tabs { BrowserTab, css, open_tab }
 
-import ../helpers { appraise, day_one, goods_shown, lift_tarp, open_ledger, progress, start_day }
+import ../helpers {
+  appraise, day_one, goods_shown, lift_tarp, open_ledger, open_saved, progress, saved_day,
+  start_day,
+}
 
 with test_tabs
 
@@ -44,6 +47,25 @@ test "closing early counts only the completed pairs" {
   expect tab.has_text(css(".left-out"), "leaves out 4 carts whose twins you didn't appraise.")
 }
 
+test "every cart that's left out is owned up to" {
+  (count, left_out) = each((7, "5 carts whose twins"), (11, "1 cart whose twin"))
+  expect open_ledger(day_one[..count]).texts(css(".left-out"))
+    == ["You closed early, so the ledger leaves out {left_out} you didn't appraise."]
+}
+
+test "the secret is kept at each step of a twin's crossing, and when you're asked about closing" {
+  tab = open_saved([saved_day(1, day_one[..7], is_closed: false)])
+  always(
+    () => not gives_secret_away(tab),
+    () => {
+      appraise(tab, [101])
+      tab.click("Close early")
+    },
+  )
+  tab.click("Close the bridge")
+  expect gives_secret_away(tab)
+}
+
 test "with no completed pair there's no pull, and the secret is kept" {
   tab = open_ledger(day_one[..each(0, 1, 6)])
   expect headline(tab) == "The troll can't settle up yet."
@@ -58,6 +80,20 @@ test "the troll can gain nothing, or lose" {
   expect headline(contrary) == "The troll lost 1 coin by opening his mouth."
   expect totals(contrary) == ["101", "100", "112", "−1%"]
   expect contrary.count(css(".troll.glum")) == 1 and contrary.count(css(".coin")) == 0
+}
+
+// The only pair's numbers are 90 apart, so these are pulls of −1%, 0%, 9%, 10%, 29% and 30%.
+test "the troll's remark suits his pull" {
+  (after_high, remark) = each(
+    (99, "You did the opposite to spite me, didn't you?"),
+    (100, "All that shouting, and for what?"),
+    (108, "Hardly worth the sore throat."),
+    (109, "And I never even looked in the carts."),
+    (126, "And I never even looked in the carts."),
+    (127, "Same time tomorrow? Please?"),
+  )
+  tab = open_ledger([100, 100, 100, 100, 100, 100, after_high])
+  expect tab.texts(css(".verdict figcaption")) == ["“{remark}”"]
 }
 
 test "another day can be put off, or begun" {
@@ -103,6 +139,14 @@ test "luck is ruled out for a player who repeats the troll, and not for one who 
   expect stone.has_text(
     css(".chance p"),
     "64 of the 64 would leave him at least as well off. So there's no sign",
+  )
+}
+
+test "a player who went against the troll isn't told that he may have pulled them" {
+  contrary = open_ledger([100, 100, 130, 100, 100, 100, 100])
+  expect contrary.has_text(
+    css(".chance p"),
+    "2 of the 2 would leave him at least as well off. So there's no sign",
   )
 }
 
