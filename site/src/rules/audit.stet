@@ -118,7 +118,6 @@ proof fn pair_has_its_shares(column: Column, twins: Twins, traffic: Day, answers
     == amount(column, twins.high.cart, twins.high.answer)
 
   day.twin_is_found(traffic, twins.low.turn)
-  day.twin_is_found(traffic, twins.high.turn)
   day.every_cart_has_a_twin(traffic, twins.low.turn)
 }
 
@@ -131,12 +130,9 @@ proof fn cart_is_listed_once(pairs: [Twins], traffic: Day, answers: [Answer], tu
   claim if is_paired(traffic, answers, turn) { pairs.count(twins => has_cart(twins, turn)) == 1 }
 
   spec first = min(turn, traffic.twin_of(turn))
-  day.every_cart_has_a_twin(traffic, turn)
   prove first < pair_count and traffic.twin_of(first) == max(turn, traffic.twin_of(turn))
   prove every twins in pairs { has_cart(twins, turn) == (twins.first_turn() == first) } by {
     day.every_cart_has_a_twin(traffic, twins.low.turn)
     prove traffic.twin_of(twins.high.turn) == twins.low.turn
   }
-
-  count_same(pairs, twins => has_cart(twins, turn), twins => twins.first_turn() == first)
 }

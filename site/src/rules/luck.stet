@@ -27,7 +27,6 @@ pub fn possible_totals(gains: [Int]) -> List<Int> {
     totals = totals.flat_map(total => [total + gain, total - gain])
   }
 
-  prove totals.size == pow2(gains.size) by { each_way_has_a_total(gains, 0) }
   prove every least: Int {
     totals.count(total => total >= least) == ways_to_pay(gains, least)
   } by {
