@@ -5,13 +5,13 @@ import ./game
 import ./report/report { Report }
 import ./report/share { BrowserCopier, Copier }
 import ./rules/day { Turn, cart_count }
-import ./rules/diary { Diary }
+import ./rules/shift { Shift }
 import ./welcome { Welcome }
 
 with Copier = BrowserCopier {}
 
 // A day can't be reopened, so nothing on the page closes one unless the player has said yes.
-claim before Diary.close { dialog.confirm returned true }
+claim before Shift.close { dialog.confirm returned true }
 
 view Page() {
   <main class="light">
