@@ -111,6 +111,15 @@ test "on a phone, either way up, the whole load is in view and nothing overflows
   expect not ledger.overflows_horizontally(css("html"))
 }
 
+test "on a small phone that's on its side, lifting the tarp shows the load" {
+  tab = open_tab("/?day=1")
+  tab.resize(640, 360)
+  tab.click("Open the bridge")
+  lift_tarp(tab)
+  goods = tab.bounding_boxes(css(".scene .good"))
+  expect goods.count(box => 0.0 <= box.y and box.y + box.height <= 360.0) == 16
+}
+
 test "clicking about at random breaks nothing" {
   tab = open_diary([day_one])
   tab.run_random_steps(60)
