@@ -1,4 +1,4 @@
-import test_tabs { BrowserTab, css, role, wait }
+import test_tabs { BoundingBox, BrowserTab, css, role, wait }
 
 import ./helpers {
   appraise, goods_shown, lift_tarp, progress, start_day, wait_for_question, write_down,
@@ -24,6 +24,31 @@ test "the goods show for four seconds, and only when the tarp is lifted" {
   expect tab.count(role(:alert)) == 0
   expect goods_shown(tab) == [0, 0, 0] and not tab.is_visible("Lift the tarp")
   expect tab.name_of(css(".scene")).starts_with("A covered cart")
+}
+
+fn holds(outer: BoundingBox, inner: BoundingBox) -> Bool {
+  outer.x <= inner.x
+    and inner.x + inner.width <= outer.x + outer.width
+    and outer.y <= inner.y
+    and inner.y + inner.height <= outer.y + outer.height
+}
+
+// The sizes are on both sides of each change of layout, and go down to a page that's zoomed in.
+test "in a window of any shape, every good is in view for the glimpse, and then the question" {
+  set_time_limit(2m)
+  width = each(320, 480, 640, 641, 1280)
+  tab = start_day()
+  for height in [256, 360, 560, 561, 800] {
+    window = BoundingBox { x: 0.0, y: 0.0, width: F64(width), height: F64(height) }
+    tab.resize(width, height)
+    tab.reload()
+    lift_tarp(tab)
+    scene = tab.bounding_box(css(".scene"))
+    goods = tab.bounding_boxes(css(".scene .good"))
+    expect goods.count(good => holds(window, good) and holds(scene, good)) == 16
+    wait(6s)
+    expect holds(window, tab.bounding_box(css(".question")))
+  }
 }
 
 // The number on the segment that the wheel's angle puts under the pointer.
