@@ -1,7 +1,7 @@
 // One cart's crossing, from its arrival to the player's estimate.
 import widgets/shortcuts { KeyCaps, Keys }
 
-import ./art/scene { Scene, describe }
+import ./art/scene { Scene, describe, shelves_id }
 import ./prices { PriceBoard }
 import ./rules/day { Day, Turn }
 import ./rules/shift { Answer, Estimate, Glimpse, Guess, greatest_estimate, read_estimate }
@@ -50,11 +50,19 @@ pub view Crossing(
     @stage = :covered
   }
 
+  // A short window can't show the cart and the desk at once.
+  task keep_in_view {
+    restart on @stage
+
+    if @stage is :glimpsing { Window.scroll_into_view(shelves_id) }
+    if @stage is :asking { Window.scroll_into_view("prompt") }
+  }
+
   <div class="booth outdoors">
     <Scene traffic={traffic} turn={turn} stage={@stage}/>
     <div class="desk">
       <PriceBoard/>
-      <div class="prompt">
+      <div id="prompt" class="prompt">
         match @stage {
           :arriving | :covered => {
             <p class="speech">"“{patter[turn]}”"</p>

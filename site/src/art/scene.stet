@@ -8,6 +8,9 @@ import ./spinner { Spinner }
 import ./troll { Troll }
 import ./wagon { Donkey, Wagon }
 
+// The element that holds the goods of the cart at the bridge.
+pub const shelves_id: HtmlName = "shelves"
+
 pub view Scene(traffic: Day, turn: Turn, stage: Stage, greeting: Str? = none) {
   live cart = traffic.cart(turn)
   live shout: Text? = if stage.is_shouted() { "{@cart.number}!" } else { greeting }
@@ -38,7 +41,7 @@ pub view Scene(traffic: Day, turn: Turn, stage: Stage, greeting: Str? = none) {
         </g>
       }
       <g class="traffic" class.rolling={stage is :arriving}>
-        <Wagon turn={turn} load={@cart.load} is_open={stage is :glimpsing}/>
+        <Wagon turn={turn} load={@cart.load} is_open={stage is :glimpsing} shelves_id={shelves_id}/>
         <Donkey/>
       </g>
       <g transform="translate(684 250)"><Spinner degrees={wheel_degrees(traffic, turn, stage)}/></g>

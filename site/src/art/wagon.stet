@@ -11,9 +11,15 @@ const shelf_height = 68
 fn hue_of(turn: Turn) -> Int { (turn * 150 + 5) % 360 }
 
 // The goods are drawn only while the tarp is up.
-pub view Wagon(turn: Turn, load: Load, is_open: Bool, is_sorted: Bool = false) {
+pub view Wagon(
+  turn: Turn,
+  load: Load,
+  is_open: Bool,
+  is_sorted: Bool = false,
+  shelves_id: HtmlName? = none,
+) {
   <g stroke="#2b1c14" stroke-width="2.5" stroke-linejoin="round">
-    <rect fill="#8a5a33" width="388" height="212"/>
+    <rect id={shelves_id} fill="#8a5a33" width="388" height="212"/>
     <rect fill="#3d2a22" x="10" width="368" height="212"/>
     for shelf in 1..3 {
       <rect
