@@ -1,7 +1,8 @@
 import test_tabs { BrowserTab, css, open_tab }
 
 import ./helpers {
-  appraise, open_saved, progress, saved_day, saved_diary, start_day, wait_for_question, write_down,
+  appraise, day_one, open_saved, progress, saved_day, saved_diary, start_day, wait_for_question,
+  write_down,
 }
 
 with test_tabs
@@ -56,6 +57,15 @@ test "opening the bridge in a tab that slept joins the day that's under way" {
   save_unheard(tab, latest)
   tab.click("Open the bridge")
   expect has_saved(tab, latest) and progress(tab) == "Cart 2 of 12"
+}
+
+test "a link's day that another tab has played meanwhile isn't dealt again" {
+  tab = open_tab("/?day=1")
+  latest = [saved_day(1, day_one)]
+  save_unheard(tab, latest)
+  tab.click("Open the bridge")
+  expect has_saved(tab, latest)
+  expect tab.is_visible("The troll gained 112 coins merely by speaking first.")
 }
 
 test "a day under way comes before a friend's link, which is offered afterward" {
