@@ -11,6 +11,13 @@ pub type Diary { pub readonly days: List<Shift> = [] }
   claim every method {
     every at, earlier in old @days { at < @days.size and carries_on(earlier, @days[at]) }
   }
+  // Nobody is dealt a day that they've already had, so no pair counts twice. This is about the days
+  // that are added, since a saved diary that does repeat one should still be read.
+  claim every method {
+    every added in old @days.size..@days.size {
+      every at in 0..added { @days[at].seed != @days[added].seed }
+    }
+  }
 
 pub Diary is Json
 
