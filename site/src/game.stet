@@ -40,7 +40,7 @@ pub fn go_to_gate() { @days_at_gate = @days.size }
 pub fn go_to_ledger() { @days_at_gate = none }
 
 pub fn begin(glimpse: Glimpse) {
-  seed = @invitation else u32(Random.below(1_000_000))
+  seed = @invitation else @saved.value.unplayed_seed(u32(Random.below(1_000_000)))
   @saved.change(diary => diary.begin(seed, glimpse))
 }
 

@@ -42,16 +42,27 @@ pub fn Diary.is_under_way(self) -> Bool {
 
 pub fn Diary.has_played(self, seed: u32) -> Bool { @days.any(played => played.seed == seed) }
 
-// If another tab has begun a day meanwhile, that one carries on.
+// The first seed, from this one on, that would begin a day.
+pub fn Diary.unplayed_seed(self, from: u32) -> u32 {
+  claim every played in @days { played.seed != result }
+
+  var seed = from
+  while @has_played(seed) { seed = seed +% 1 }
+
+  seed
+}
+
+// Nothing changes if another tab has meanwhile begun a day, or played this one.
 pub fn Diary.begin(edit self, seed: u32, glimpse: Glimpse) {
-  claim @is_under_way()
+  spec may_begin = every earlier in old @days { earlier.is_over() and earlier.seed != seed }
+  claim if may_begin { @is_under_way() }
   claim every at, earlier in old @days { @days.get(at) == earlier }
-  claim @days.size == old @days.size + if (old self).is_under_way() { 0 } else { 1 }
+  claim @days.size == old @days.size + if may_begin { 1 } else { 0 }
   claim if @days.get(old @days.size) is some(today) {
     today.seed == seed and today.glimpse == glimpse and today.answers.is_empty()
   }
 
-  if not @is_under_way() { @days.push(Shift(seed, glimpse)) }
+  if not @is_under_way() and not @has_played(seed) { @days.push(Shift(seed, glimpse)) }
 }
 
 // An answer is recorded just when the cart that it names is at the bridge, on the day that it

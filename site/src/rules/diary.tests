@@ -10,6 +10,16 @@ test "a second day can't begin until the first is over" {
   expect diary.days.map(played => played.is_over()) == [true, false]
 }
 
+test "when chance picks a day that's been played, the next one that hasn't is dealt" {
+  var diary = Diary()
+  for seed in 1..=2 {
+    diary.begin(u32(seed), :look)
+    diary.close(u32(seed))
+  }
+
+  expect [0, 1, 2, 3].map(from => diary.unplayed_seed(u32(from))) == [0, 3, 3, 3]
+}
+
 test "a tab that's still on an earlier day can't answer for this one, or close it" {
   var diary = Diary()
   diary.begin(1, :look)
@@ -28,8 +38,8 @@ test "an answer that's late, repeated or early doesn't land on another cart" {
   expect diary.days.map(played => played.answers) == [[hundred]]
 }
 
-// With two seeds, steps often name the same day, and a seed is often played twice.
-type Seed = u32 where it < 2
+// With three seeds, steps often name the same day, or ask for one that's been played.
+type Seed = u32 where it < 3
 
 // A run of answers for one cart after another, so that some days reach their end.
 type Step = begin(Seed, Glimpse) | answer(Seed, from: Turn, to: Turn, Answer) | close(Seed)
@@ -42,7 +52,7 @@ test "whatever several tabs send, the diary agrees with a plain model" (steps: L
     match step {
       :begin(seed, glimpse) => {
         diary.begin(seed, glimpse)
-        if open_seed is none {
+        if open_seed is none and pages.all(page => page.seed != seed) {
           pages.push(Page { seed, glimpse })
           open_seed = seed
         }
