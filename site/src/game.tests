@@ -79,6 +79,15 @@ test "a day under way comes before a friend's link, which is offered afterward" 
   expect has_saved(tab, [saved_day(2, [100]), saved_day(1, [], is_closed: false)])
 }
 
+test "a day ends at its ledger, though the diary was cleared at the first screen" {
+  tab = open_saved([saved_day(1, [])])
+  tab.click("New day")
+  tab.store(:local, "diary", none)
+  tab.click("Open the bridge")
+  appraise(tab, day_one)
+  expect tab.count(css(".twins")) == 6
+}
+
 test "a saved diary that breaks the rules isn't played on, and is set aside" {
   broken: List<Text> = each(
     [saved_day(1, [100; 13])],
