@@ -88,6 +88,37 @@ test "a day ends at its ledger, though the diary was cleared at the first screen
   expect tab.count(css(".twins")) == 6
 }
 
+type Move = ask_for_day | open_bridge | close_bridge | clear_storage
+
+fn make_move(tab: BrowserTab, move: Move) {
+  match move {
+    :ask_for_day => if tab.is_visible("New day") { tab.click("New day") }
+    :open_bridge => if tab.is_visible("Open the bridge") { tab.click("Open the bridge") }
+    :close_bridge => if tab.is_visible("Close early") {
+      tab.click("Close early")
+      tab.click("Close the bridge")
+    }
+    :clear_storage => tab.store(:local, "diary", none)
+  }
+}
+
+test "whatever two tabs did before, the next day ends at the ledger in both" (
+  moves: [(Bool, Move); 6],
+  is_first_to_finish: Bool,
+) {
+  first = open_saved([saved_day(1, [])])
+  second = open_tab("/")
+  for (is_first, move) in moves {
+    make_move(if is_first { first } else { second }, move)
+  }
+
+  for move in [Move.ask_for_day, :open_bridge, :close_bridge] {
+    make_move(if is_first_to_finish { first } else { second }, move)
+  }
+
+  expect first.count(css(".report")) == 1 and second.count(css(".report")) == 1
+}
+
 test "a saved diary that breaks the rules isn't played on, and is set aside" {
   broken: List<Text> = each(
     [saved_day(1, [100; 13])],
