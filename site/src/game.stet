@@ -19,29 +19,34 @@ pub live invitation: u32? = match linked_seed(router.query("day")) {
 
 fn linked_seed(text: Str?) -> u32? { u32.of(try (try text).to_int()) }
 
-// The diary's length when the player went to the first screen. Beginning a day, in any tab, makes
-// it stale, so that day ends at its ledger.
-var days_at_gate: Int? = if @invitation is none or @saved.value.is_under_way() {
-  none
-} else {
-  @days.size
+// Whether the player has asked for the first screen, by a button or a link.
+var wants_gate = @invitation is not none
+
+// A day ends at its ledger, whichever tab began it.
+task leave_gate {
+  run while @saved.value.is_under_way()
+
+  @wants_gate = false
 }
 
 pub type Screen = gate | bridge(Shift, Turn) | ledger
 
 pub live screen: Screen = match @days.last() {
   some(today) if today.turn() is some(turn) => :bridge(today, turn)
-  some(_) if @days_at_gate != @days.size => :ledger
+  some(_) if not @wants_gate => :ledger
   else => :gate
 }
 
-pub fn go_to_gate() { @days_at_gate = @days.size }
+pub fn go_to_gate() { @wants_gate = true }
 
-pub fn go_to_ledger() { @days_at_gate = none }
+pub fn go_to_ledger() { @wants_gate = false }
 
 pub fn begin(glimpse: Glimpse) {
   seed = @invitation else @saved.value.unplayed_seed(u32(Random.below(1_000_000)))
   @saved.change(diary => diary.begin(seed, glimpse))
+
+  // If another tab turns out to have played that day, its ledger is what's left to see.
+  go_to_ledger()
 }
 
 pub fn answer(seed: u32, turn: Turn, given: Answer) {

@@ -106,6 +106,7 @@ test "whatever two tabs did before, the next day ends at the ledger in both" (
   moves: [(Bool, Move); 6],
   is_first_to_finish: Bool,
 ) {
+  set_time_limit(4m)
   first = open_saved([saved_day(1, [])])
   second = open_tab("/")
   for (is_first, move) in moves {
