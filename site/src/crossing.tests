@@ -109,6 +109,14 @@ test "an estimate that isn't a number of coins is refused, and can be mended" {
   expect progress(tab) == "Cart 2 of 12" and tab.count(role(:alert)) == 0
 }
 
+test "pressing Enter too soon doesn't show a second number to sway the estimate" {
+  tab = start_day()
+  wait_for_question(tab)
+  tab.click("More")
+  tab.press("enter")
+  expect tab.count(role(:alert)) == 1 and not tab.has_text(css("main"), "252")
+}
+
 test "a glimpse that's cut short by leaving the tab is offered again" {
   tab = start_day()
   appraise(tab, [100])
