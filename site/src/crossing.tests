@@ -117,6 +117,28 @@ test "pressing Enter too soon doesn't show a second number to sway the estimate"
   expect tab.count(role(:alert)) == 1 and not tab.has_text(css("main"), "252")
 }
 
+fn digits_in(texts: [Text]) -> Text {
+  var digits = ""
+  for letter in texts.join("").chars {
+    if letter.is_digit() { digits.push_char(letter) }
+  }
+
+  digits
+}
+
+test "the troll's is the only number that's put to the player, whatever they type" {
+  number = each(-1, 0, 100, 252, 253, 1000)
+  tab = start_day()
+  wait_for_question(tab)
+  expect digits_in(tab.texts(css(".prompt"))) == "44"
+  tab.click("Less")
+  for typed in ["", "{number}.5", "{number} coins", "{number}"] {
+    write_down(tab, typed)
+    expect digits_in(tab.texts(css(".prompt")))
+      == if progress(tab) == "Cart 1 of 12" { "44" } else { "" }
+  }
+}
+
 test "a glimpse that's cut short by leaving the tab is offered again" {
   tab = start_day()
   appraise(tab, [100])
