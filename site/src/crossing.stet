@@ -4,7 +4,7 @@ import widgets/shortcuts { KeyCaps, Keys }
 import ./art/scene { Scene, describe, shelves_id }
 import ./prices { PriceBoard }
 import ./rules/day { Day, Turn }
-import ./rules/shift { Answer, Estimate, Glimpse, Guess, greatest_estimate, read_estimate }
+import ./rules/shift { Answer, Estimate, Glimpse, Guess, read_estimate }
 import ./rules/stage { Stage }
 
 // The troll says the same whatever the wheel will show, so only his number can sway anyone.
@@ -133,7 +133,8 @@ view Reply(label: Str, key_name: Str, cap: Keys, hears_keys: Bool, on.pick) {
   </button>
 }
 
-// The field starts empty, since a slider or a suggestion would be a second opening number.
+// The field starts empty, and a refusal has no figure in it, since a slider, a suggestion or a
+// limit would be a second opening number.
 view EstimateForm(number: Int, guess: Guess, on.estimate: Estimate) {
   var typed = ""
   var is_refused = false
@@ -165,7 +166,7 @@ view EstimateForm(number: Int, guess: Guess, on.estimate: Estimate) {
     </div>
     if @is_refused {
       <p class="danger" role="alert">
-        "Give a whole number of coins. No cart could hold more than {greatest_estimate}."
+        "Give a whole number of coins, up to the worth of a cart full of barrels."
       </p>
     }
   </form>

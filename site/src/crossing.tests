@@ -103,7 +103,7 @@ test "an estimate that isn't a number of coins is refused, and can be mended" {
   tab.click("More")
   write_down(tab, each("", "lots", "9.5", "-4", "900"))
   expect tab.texts(role(:alert))
-    == ["Give a whole number of coins. No cart could hold more than 252."]
+    == ["Give a whole number of coins, up to the worth of a cart full of barrels."]
   expect progress(tab) == "Cart 1 of 12" and tab.is_focused("Your estimate, in coins")
   write_down(tab, "90")
   expect progress(tab) == "Cart 2 of 12" and tab.count(role(:alert)) == 0
