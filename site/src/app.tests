@@ -17,6 +17,14 @@ test "a link invites you to a day, unless it's garbled" {
   expect progress(tab) == "Cart 1 of 12"
 }
 
+test "the first screen doesn't show day 0's first cart before its glimpse" {
+  tab = open_tab("/?day=0")
+  on_show = goods_shown(tab)
+  tab.click("Open the bridge")
+  lift_tarp(tab)
+  expect goods_shown(tab) == [6, 3, 7] and on_show != [6, 3, 7]
+}
+
 test "a glimpse lasts as long as its button says" {
   (label, seconds) = each(("A glance 2s", 2), ("A look 4s", 4), ("A stare 8s", 8))
   tab = open_tab("/?day=1")
