@@ -59,7 +59,12 @@ pub view Crossing(
   }
 
   <div class="booth outdoors">
-    <Scene traffic={traffic} turn={turn} stage={@stage}/>
+    <Scene
+      turn={turn}
+      cart={traffic.cart(turn)}
+      last_cart={if turn > 0 { traffic.cart(turn - 1) } else { none }}
+      stage={@stage}
+    />
     <div class="desk">
       <PriceBoard/>
       <div id="prompt" class="prompt">

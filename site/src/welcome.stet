@@ -2,14 +2,21 @@
 import ./art/scene { Scene }
 import ./game
 import ./prices { PriceBoard }
-import ./rules/day { cart_count }
+import ./rules/day { Cart, cart_count }
+import ./rules/load
 import ./rules/shift { Glimpse }
 
 pub view Welcome() {
   var glimpse = game.days.last()?.glimpse else Glimpse.look
 
   <div class="booth outdoors">
-    <Scene traffic={day.deal(0)} turn={0} stage={:glimpsing} greeting="HALT!"/>
+    <Scene
+      turn={0}
+      cart={Cart { load: load.sample(), number: 0 }}
+      last_cart={none}
+      stage={:glimpsing}
+      greeting="HALT!"
+    />
     <div class="desk">
       <PriceBoard/>
       <div class="briefing">

@@ -1,5 +1,5 @@
 // The whole picture: a cart at the bridge, and the troll at his wheel.
-import ../rules/day { Day, Turn }
+import ../rules/day { Cart, Turn }
 import ../rules/load { Load }
 import ../rules/stage { Stage }
 import ../rules/wheel
@@ -11,11 +11,10 @@ import ./wagon { Donkey, Wagon }
 // The element that holds the goods of the cart at the bridge.
 pub const shelves_id: HtmlName = "shelves"
 
-pub view Scene(traffic: Day, turn: Turn, stage: Stage, greeting: Str? = none) {
-  live cart = traffic.cart(turn)
-  live shout: Text? = if stage.is_shouted() { "{@cart.number}!" } else { greeting }
+pub view Scene(turn: Turn, cart: Cart, last_cart: Cart?, stage: Stage, greeting: Str? = none) {
+  live shout: Text? = if stage.is_shouted() { "{cart.number}!" } else { greeting }
   live label = if stage is :glimpsing {
-    describe(@cart.load)
+    describe(cart.load)
   } else {
     "A covered cart waits by the troll and his wheel."
   }
@@ -34,17 +33,19 @@ pub view Scene(traffic: Day, turn: Turn, stage: Stage, greeting: Str? = none) {
     >
       <Valley/>
       <Bridge/>
-      if stage is :arriving and turn > 0 {
+      if stage is :arriving and last_cart is some(leaving) {
         <g class="traffic rolling leaving">
-          <Wagon turn={turn - 1} load={traffic.cart(turn - 1).load} is_open={false}/>
+          <Wagon turn={turn - 1} load={leaving.load} is_open={false}/>
           <Donkey/>
         </g>
       }
       <g class="traffic" class.rolling={stage is :arriving}>
-        <Wagon turn={turn} load={@cart.load} is_open={stage is :glimpsing} shelves_id={shelves_id}/>
+        <Wagon turn={turn} load={cart.load} is_open={stage is :glimpsing} shelves_id={shelves_id}/>
         <Donkey/>
       </g>
-      <g transform="translate(684 250)"><Spinner degrees={wheel_degrees(traffic, turn, stage)}/></g>
+      <g transform="translate(684 250)">
+        <Spinner degrees={wheel_degrees(turn, cart, last_cart, stage)}/>
+      </g>
       <g transform="translate(884 412)">
         <Troll
           mood={if @shout is not none { :shouting } else { :calm }}
@@ -57,12 +58,10 @@ pub view Scene(traffic: Day, turn: Turn, stage: Stage, greeting: Str? = none) {
 }
 
 // Between spins the pointer rests on a peg, so that the last cart's number doesn't sway this one.
-fn wheel_degrees(traffic: Day, turn: Turn, stage: Stage) -> Int {
-  if stage.is_spun() {
-    return wheel.degrees_after(turn + 1, traffic.cart(turn).number)
-  }
+fn wheel_degrees(turn: Turn, cart: Cart, last_cart: Cart?, stage: Stage) -> Int {
+  if stage.is_spun() { return wheel.degrees_after(turn + 1, cart.number) }
 
-  last_stop = if turn == 0 { 0 } else { wheel.degrees_after(turn, traffic.cart(turn - 1).number) }
+  last_stop = if last_cart is some(last) { wheel.degrees_after(turn, last.number) } else { 0 }
   last_stop + wheel.segment_degrees / 2
 }
 

@@ -88,6 +88,18 @@ fn shelf(good: Good, count: Int) -> List<Good?> {
   List.filled_by(shelf_size, at => if at < count { some(good) } else { none })
 }
 
+// A load that can be shown for as long as anyone likes, since it's too sparse for any day to deal.
+pub fn sample() -> Load {
+  (cheese, goose, barrel) = (some(Good.cheese), some(Good.goose), some(Good.barrel))
+  Load {
+    places: [
+      barrel, none, cheese, goose, none, none, cheese,
+      none, goose, none, barrel, barrel, none, goose,
+      cheese, none, goose, none, cheese, barrel, none,
+    ],
+  }
+}
+
 // Each mix of goods that a cart may carry.
 pub fn all_loads() -> List<Load> {
   var loads = List<Load>()
