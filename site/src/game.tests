@@ -1,3 +1,4 @@
+import random
 import test_tabs { BrowserTab, css, open_tab }
 
 import ./helpers {
@@ -102,22 +103,22 @@ fn make_move(tab: BrowserTab, move: Move) {
   }
 }
 
-test "whatever two tabs did before, the next day ends at the ledger in both" (
-  moves: [(Bool, Move); 6],
-  is_first_to_finish: Bool,
-) {
-  set_time_limit(4m)
-  first = open_saved([saved_day(1, [])])
-  second = open_tab("/")
-  for (is_first, move) in moves {
-    make_move(if is_first { first } else { second }, move)
+test "whatever two tabs did before, a day ends at the ledger in both" {
+  set_time_limit(2m)
+  var rng = random.new(1), endings = 0
+  tabs = [open_tab("/"), open_tab("/")]
+  for _ in 0..600 {
+    tab = tabs[rng.below(2)]
+    move = Move.all[rng.below(Move.all.size)]
+    ends_day = move is :close_bridge and tab.is_visible("Close early")
+    make_move(tab, move)
+    if ends_day {
+      endings += 1
+      expect tabs.all(either => either.count(css(".report")) == 1)
+    }
   }
 
-  for move in [Move.ask_for_day, :open_bridge, :close_bridge] {
-    make_move(if is_first_to_finish { first } else { second }, move)
-  }
-
-  expect first.count(css(".report")) == 1 and second.count(css(".report")) == 1
+  expect endings >= 30
 }
 
 test "a saved diary that breaks the rules isn't played on, and is set aside" {
