@@ -30,7 +30,11 @@ fn worth_of(places: [Good?]) -> Int {
     + count_of(places, :barrel) * Good.barrel.price
 }
 
-pub fn Load.count(self, good: Good) -> Int { count_of(@places, good) }
+pub fn Load.count(self, good: Good) -> Int {
+  claim result == @places.count_of(some(good))
+
+  count_of(@places, good)
+}
 
 pub fn Load.worth(self) -> Int {
   claim result == @places.sum(place => place?.price else 0)
@@ -47,6 +51,7 @@ pub fn Load.has_same_goods(self, other: Load) -> Bool {
 // Whether more than half of the places hold something different.
 pub fn Load.looks_unlike(self, other: Load) -> Bool {
   claim if result { @places != other.places }
+  claim result == (range_list(0, 21).count(at => @places.get(at) != other.places.get(at)) >= 11)
 
   var changed = 0
   for at in 0..place_count {
