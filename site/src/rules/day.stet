@@ -31,6 +31,7 @@ pub type Day { pub readonly pairs: List<Pair>, returns: List<Int> }
   claim @pairs.size == pair_count
   claim is_permutation(@returns, range_list(0, pair_count))
   claim every at, pair in @returns { pair_count + at - pair - 1 >= fewest_between }
+  claim @pairs.all_distinct(pair => pair.first.load.mix())
   // The high number comes first for just half of the pairs.
   claim 2 * @pairs.count(pair => pair.first.is_high()) == pair_count
 
@@ -68,6 +69,13 @@ pub proof fn every_cart_has_a_twin(day: Day, turn: Turn) {
   claim min(cart.number, twin.number) < cart.load.worth() < max(cart.number, twin.number)
 }
 
+// Only a cart's twin has its goods, so the same goods never cross close together.
+pub proof fn only_twins_share_goods(day: Day, turn: Turn, other: Turn) {
+  claim if other != turn and day.cart(turn).load.has_same_goods(day.cart(other).load) {
+    other == day.twin_of(turn)
+  }
+}
+
 // The first six carts that a player meets are each the first of a pair, and just three of them get
 // a number above their worth.
 pub proof fn order_is_balanced(day: Day) {
@@ -87,6 +95,7 @@ pub fn deal(seed: u32) -> Day {
 
 fn deal_pairs(edit rng: Rng) -> List<Pair> {
   claim result.size == pair_count
+  claim result.all_distinct(pair => pair.first.load.mix())
   claim 2 * result.count(pair => pair.first.is_high()) == pair_count
 
   loads = rng.sample(all_loads(), pair_count)
@@ -95,6 +104,7 @@ fn deal_pairs(edit rng: Rng) -> List<Pair> {
   var pairs = List<Pair>()
   for at in 0..pair_count {
     invariant pairs.size == at and pairs.count(pair => pair.first.is_high()) == (at + 1) / 2
+    invariant every done in 0..at { pairs[done].first.load.mix() == loads[done].mix() }
 
     pairs.push(deal_pair(loads[at], lows[at], highs[at], at % 2 == 0, edit rng))
   }
@@ -111,6 +121,7 @@ fn deal_pair(
   edit rng: Rng,
 ) -> Pair {
   claim result.first.is_high() == is_high_first
+  claim result.first.load.mix() == goods.mix()
 
   morning = goods.rearranged(edit rng)
   afternoon = morning.rearranged(edit rng)

@@ -42,6 +42,9 @@ pub fn Load.worth(self) -> Int {
   worth_of(@places)
 }
 
+// Two loads have the same mix just when they have the same goods.
+pub spec fn Load.mix(self) -> (Int, Int, Int) { (@count(:cheese), @count(:goose), @count(:barrel)) }
+
 pub fn Load.has_same_goods(self, other: Load) -> Bool {
   claim result == every good: Good { @count(good) == other.count(good) }
 
@@ -83,6 +86,13 @@ pub fn Load.sorted_place(self, at: Int) -> Int {
 
 // A load with a shelf for each kind of good, or none if no cart would carry it.
 pub fn tidy_load(cheeses: Int, geese: Int, barrels: Int) -> Load? {
+  claim if result is some(load)
+      and 0 <= cheeses <= shelf_size
+      and 0 <= geese <= shelf_size
+      and 0 <= barrels <= shelf_size {
+    load.mix() == (cheeses, geese, barrels)
+  }
+
   places = shelf(:cheese, cheeses) + shelf(:goose, geese) + shelf(:barrel, barrels)
   if not (fewest_goods <= cheeses + geese + barrels <= most_goods) { return none }
   if not (least_worth <= worth_of(places) <= greatest_worth) { return none }
@@ -90,6 +100,10 @@ pub fn tidy_load(cheeses: Int, geese: Int, barrels: Int) -> Load? {
 }
 
 fn shelf(good: Good, count: Int) -> List<Good?> {
+  claim every other: Good {
+    result.count_of(some(other)) == if other == good { count.clamp(0, shelf_size) } else { 0 }
+  }
+
   List.filled_by(shelf_size, at => if at < count { some(good) } else { none })
 }
 
@@ -107,10 +121,20 @@ pub fn sample() -> Load {
 
 // Each mix of goods that a cart may carry.
 pub fn all_loads() -> List<Load> {
+  claim result.all_distinct(load => load.mix())
+
   var loads = List<Load>()
   for cheeses in 2..=shelf_size {
+    invariant every load in loads { load.mix().0 < cheeses }
+
     for geese in 2..=shelf_size {
+      invariant every load in loads {
+        load.mix().0 < cheeses or (load.mix().0 == cheeses and load.mix().1 < geese)
+      }
+
       for barrels in 2..=shelf_size {
+        invariant every load in loads { load.mix() < (cheeses, geese, barrels) }
+
         if tidy_load(cheeses, geese, barrels) is some(load) { loads.push(load) }
       }
     }
