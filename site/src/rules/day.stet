@@ -23,6 +23,7 @@ pub type Pair { pub readonly first: Cart, pub readonly second: Cart }
   claim @second.load.has_same_goods(@first.load)
   claim @first.load.worth() == @second.load.worth()
   claim @second.load.looks_unlike(@first.load)
+  claim wheel.rim.has(@first.number) and wheel.rim.has(@second.number)
   claim (@first.is_high() and @second.is_low()) or (@first.is_low() and @second.is_high())
 
 // `pairs` is in the morning's order, and `returns` says which of them comes back at each turn of
@@ -120,6 +121,7 @@ fn deal_pair(
   is_high_first: Bool,
   edit rng: Rng,
 ) -> Pair {
+  proved require wheel.low_numbers.has(low) and wheel.high_numbers.has(high)
   claim result.first.is_high() == is_high_first
   claim result.first.load.mix() == goods.mix()
 
