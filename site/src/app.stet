@@ -13,6 +13,9 @@ with Copier = BrowserCopier {}
 // A day can't be reopened, so nothing on the page closes one unless the player has said yes.
 claim before Shift.close { dialog.confirm returned true }
 
+// The diary's claims only cover its methods, so nothing saves but the three steps that call them.
+claim never uses Storage.set except [game.begin, game.answer, game.close_early]
+
 view Page() {
   <main class="light">
     match game.screen {
