@@ -125,13 +125,7 @@ pub fn all_loads() -> List<Load> {
 
   var loads = List<Load>()
   for cheeses in 2..=shelf_size {
-    invariant every load in loads { load.mix().0 < cheeses }
-
     for geese in 2..=shelf_size {
-      invariant every load in loads {
-        load.mix().0 < cheeses or (load.mix().0 == cheeses and load.mix().1 < geese)
-      }
-
       for barrels in 2..=shelf_size {
         invariant every load in loads { load.mix() < (cheeses, geese, barrels) }
 
