@@ -39,6 +39,9 @@ pub fn progress(tab: BrowserTab) -> Text { tab.texts(css(".progress")).join("") 
 // The estimates that rules/ledger.tests adds up by hand.
 pub const day_one = [100, 110, 95, 130, 90, 105, 120, 101, 135, 80, 112, 90]
 
+// A player who pays the troll no heed, and is more generous in the afternoon.
+pub const drifting = [100, 100, 100, 100, 100, 100, 120, 120, 120, 120, 120, 120]
+
 // A day as the browser saves it, with "more" as each reply.
 pub fn saved_day(seed: u32, estimates: [Int], is_closed: Bool = true) -> Text {
   answers = estimates.map(estimate => `{"guess":"more","estimate":` + "{estimate}}").join(",")
