@@ -82,17 +82,18 @@ test "the troll can gain nothing, or lose" {
   expect contrary.count(css(".troll.glum")) == 1 and contrary.count(css(".coin")) == 0
 }
 
-// The only pair's numbers are 90 apart, so these are pulls of −1%, 0%, 9%, 10%, 29% and 30%.
+// The two pairs are even, and their numbers are 228 apart in all. So these are pulls of −1%, 0%,
+// 9%, 10%, 29% and 30%.
 test "the troll's remark suits his pull" {
   (after_high, remark) = each(
-    (99, "You did the opposite to spite me, didn't you?"),
+    (98, "You did the opposite to spite me, didn't you?"),
     (100, "All that shouting, and for what?"),
-    (108, "Hardly worth the sore throat."),
-    (109, "And I never even looked in the carts."),
-    (126, "And I never even looked in the carts."),
-    (127, "Same time tomorrow? Please?"),
+    (121, "Hardly worth the sore throat."),
+    (122, "And I never even looked in the carts."),
+    (167, "And I never even looked in the carts."),
+    (168, "Same time tomorrow? Please?"),
   )
-  tab = open_ledger([100, 100, 100, 100, 100, 100, after_high])
+  tab = open_ledger([100, 100, 100, 100, 100, 100, after_high, 100])
   expect tab.texts(css(".verdict figcaption")) == ["“{remark}”"]
 }
 

@@ -22,7 +22,11 @@ fn headline(gain: Int) -> Text {
   "The troll gained nothing by speaking first."
 }
 
-fn remark(gain: Int, pull: Int) -> Str {
+fn remark(gain: Int, pull: Int, is_uneven: Bool) -> Str {
+  if is_uneven {
+    return "Leaving already? Then I'll not swear to these books."
+  }
+
   if gain < 0 { return "You did the opposite to spite me, didn't you?" }
   if gain == 0 { return "All that shouting, and for what?" }
   if pull < 10 { return "Hardly worth the sore throat." }
@@ -32,6 +36,7 @@ fn remark(gain: Int, pull: Int) -> Str {
 
 pub view Verdict(pairs: [Twins]) {
   live gain = ledger.total_gain(pairs)
+  live is_uneven = ledger.are_uneven(pairs)
   live mood: Mood = if @gain > 0 { :smug } else { :glum }
 
   <div class="verdict">
@@ -40,11 +45,17 @@ pub view Verdict(pairs: [Twins]) {
         <Troll mood={@mood}/>
         <Hoard count={@gain}/>
       </svg>
-      <figcaption>"“{remark(@gain, ledger.pull_percent(pairs) else 0)}”"</figcaption>
+      <figcaption>"“{remark(@gain, ledger.pull_percent(pairs) else 0, @is_uneven)}”"</figcaption>
     </figure>
     <div>
       <p class="secret">"Every load had a twin"</p>
       <h2 id="verdict" tabindex="-1" autofocus>{headline(@gain)}</h2>
+      if @is_uneven {
+        <p class="alert warning">
+          "These pairs are uneven: the high number came first in {ledger.high_first_count(pairs)} of {pairs.size}. "
+          "Growing more or less generous as the day went on could pass for his pull."
+        </p>
+      }
       <p>
         "The wheel was rigged. You valued the same goods twice, rearranged: once after a low number, and once after a high one. "
         "The troll takes your estimate as his toll, so the difference is what his shouting earned."

@@ -144,6 +144,14 @@ pub fn total_number_gap(pairs: [Twins]) -> Int {
   pairs.sum(twins => twins.number_gap())
 }
 
+pub fn high_first_count(pairs: [Twins]) -> Int {
+  pairs.count(twins => twins.high.turn < twins.low.turn)
+}
+
+// Unless the high number came first in just half of the pairs, a player's own drift can pass for a
+// pull. With no pairs, there's nothing to be uneven.
+pub fn are_uneven(pairs: [Twins]) -> Bool { 2 * high_first_count(pairs) != pairs.size }
+
 // The troll's pull: the coins that the estimates moved for each hundred that his numbers moved, to
 // the nearest whole one. It's 0 for a player who ignores him, and 100 for one who repeats him.
 pub fn pull_percent(pairs: [Twins]) -> Int? {
