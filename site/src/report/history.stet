@@ -6,7 +6,7 @@ import ../rules/ledger
 import ../rules/shift { Shift }
 import ./verdict { coins, pull_text, signed }
 
-data DayRow { number: Int, glimpse: Int, pairs: Int, gain: Int, pull: Int? }
+data DayRow { number: Int, glimpse: Int, pairs: Int, gain: Int, pull: Int?, is_uneven: Bool }
 DayRow is fields.Fields
 
 fn row_of(at: Int, played: Shift) -> DayRow {
@@ -17,6 +17,7 @@ fn row_of(at: Int, played: Shift) -> DayRow {
     pairs: pairs.size,
     gain: ledger.total_gain(pairs),
     pull: ledger.pull_percent(pairs),
+    is_uneven: ledger.are_uneven(pairs),
   }
 }
 
@@ -59,7 +60,10 @@ pub view History(days: [Shift], shown: Int, on.pick: Int) {
             </button>
             "glimpse" => "{row.glimpse}s"
             "gain" => "{signed(row.gain)}"
-            "pull" => "{pull_text(row.pull)}"
+            "pull" => {
+              "{pull_text(row.pull)}"
+              if row.is_uneven { <em>" uneven"</em> }
+            }
             else => "{row.pairs}"
           }
         }

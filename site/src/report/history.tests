@@ -1,13 +1,13 @@
 import test_tabs { BrowserTab, css }
 
-import ../helpers { day_one, open_diary, open_ledger, open_saved, saved_day }
+import ../helpers { day_one, drifting, open_diary, open_ledger, open_saved, saved_day }
 
 with test_tabs
 
 test "each day has a row, and the overall pull weighs every pair alike" {
   tab = open_diary([day_one, [100, 100], [100, 100, 120, 100, 100, 100, 100]])
   expect tab.texts(css(".history td")).filter(cell => not cell.is_empty()) == [
-    "Day 3", "4s", "1", "−20", "−22%",
+    "Day 3", "4s", "1", "−20", "−22% uneven",
     "Day 2", "4s", "0", "0", "none",
     "Day 1", "4s", "6", "+112", "16%",
   ]
@@ -27,6 +27,32 @@ test "each day is reckoned by its own carts, and the troll can be down overall" 
 
   // That's 112 - 400 coins, over 704 + 216.
   expect tab.is_visible("Over 8 completed pairs, the troll is 288 coins down, with a pull of −31%.")
+}
+
+test "an uneven day's row says so, and its pairs still count" {
+  tab = open_saved([saved_day(77, drifting[..8]), saved_day(1, [100; 12])])
+  expect tab.count(css(".verdict .warning")) == 0
+  expect tab.texts(css(".history td")).filter(cell => not cell.is_empty()) == [
+    "Day 2", "4s", "6", "0", "0%",
+    "Day 1", "4s", "2", "−40", "−16% uneven",
+  ]
+  expect tab.is_visible("Over 8 completed pairs, the troll is 40 coins down, with a pull of −4%.")
+  tab.click("Day 1")
+  expect tab.has_text(css(".verdict .warning"), "the high number came first in 2 of 2.")
+}
+
+fn pulls(tab: BrowserTab) -> List<Text> {
+  tab.texts(css(".history td")).filter(cell => cell.contains("%"))
+}
+
+test "uneven days sort among the others, by the pull's value" {
+  stops = [11, 7, 10, 8, 9]
+  tab = open_saved([saved_day(1, day_one)] + stops.map(stop => saved_day(77, drifting[..stop])))
+  rising: List<Text> = ["−16% uneven", "−14% uneven", "−6% uneven", "0%", "4% uneven", "16%"]
+  tab.click("Pull")
+  expect pulls(tab) == rising
+  tab.click("Pull")
+  expect pulls(tab) == rising.reversed()
 }
 
 test "an earlier day's ledger can be read again" {
