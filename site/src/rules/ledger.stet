@@ -1,5 +1,6 @@
 // The reckoning: which twins were both appraised, and how far the troll's numbers moved them apart.
 import ./audit
+import ./balance
 import ./day { Cart, Day, Turn, cart_count, pair_count }
 import ./shift { Answer, Shift }
 
@@ -62,6 +63,8 @@ pub spec fn has_each_pair_once(pairs: [Twins], traffic: Day, answers: [Answer]) 
 pub fn completed_pairs(traffic: Day, answers: [Answer]) -> List<Twins> {
   claim are_true_pairs(result, traffic, answers)
   claim has_each_pair_once(result, traffic, answers)
+  claim result.size == balance.completed(traffic, answers)
+  claim high_first_count(result) == balance.high_first(traffic, answers)
 
   var found = List<Twins>()
   for turn in 0..pair_count {
@@ -70,6 +73,12 @@ pub fn completed_pairs(traffic: Day, answers: [Answer]) -> List<Twins> {
         == if other < turn and traffic.twin_of(other) < answers.size { 1 } else { 0 }
     }
 
+    invariant found.size
+      == range_list(0, turn).count(other => balance.opens_pair(traffic, answers, other))
+    invariant high_first_count(found)
+      == range_list(0, turn).count(other => balance.opens_high(traffic, answers, other))
+
+    proof balance.morning_cart_opens(traffic, answers, turn)
     if pair_at(traffic, answers, turn) is some(twins) { found.push(twins) }
   }
 
@@ -98,9 +107,22 @@ pub fn pairs_of(played: Shift) -> List<Twins> {
   // There's a pair to show, and so a pull, just when some cart and its twin were both appraised.
   claim result.is_empty() == every turn: Turn { not is_paired(traffic, played.answers, turn) }
 
+  // A day is uneven just when the high number came first in other than half of its completed pairs,
+  // so one that's worked to sundown never is. The warning gives those two counts.
+  spec completed = balance.completed(traffic, played.answers)
+  spec high_first = balance.high_first(traffic, played.answers)
+  claim are_uneven(result) == (completed > 0 and high_first != completed - high_first)
+  claim if played.answers.size == cart_count { not are_uneven(result) }
+  claim high_first_count(result) == high_first and result.size == completed
+
+  // Wherever they stop, nobody who only drifts is told of a gain or a loss without a warning.
+  claim if balance.only_drifts(played.answers) { total_gain(result) == 0 or are_uneven(result) }
+
   pairs = completed_pairs(day.deal(played.seed), played.answers)
   prove if pairs.first() is some(twins) { is_paired(traffic, played.answers, twins.low.turn) }
   proof audit.columns_add_up(pairs, traffic, played.answers)
+  proof balance.whole_day_is_even(traffic, played.answers)
+  proof balance.drift_cancels(pairs, traffic, played.answers)
   pairs
 }
 
