@@ -1,6 +1,6 @@
 import test_tabs { BrowserTab, css, wait }
 
-import ../helpers { day_one, open_saved, saved_day }
+import ../helpers { day_one, drifting, open_saved, saved_day }
 
 // It gives these replies in turn.
 type FakeCopier { replies: List<Copier.copy_text> }
@@ -10,9 +10,18 @@ FakeCopier is Copier {
 }
 
 const copied = "Copied. They'll get the same carts, so don't tell them the trick."
+const copied_plainly = "Copied. They'll get the same carts."
 const by_hand = "Copy this by hand: https://page.test/?day=77"
 
 fn notice(tab: BrowserTab) -> Text { tab.texts(css(".next [role=status]")).join("") }
+
+test "copying a link mentions the trick only once the ledger has a pair" with test_tabs {
+  (count, expected) =
+    each((0, copied_plainly), (3, copied_plainly), (6, copied_plainly), (7, copied))
+  tab = open_saved([saved_day(77, drifting[..count])])
+  tab.click("Copy a link for a friend")
+  expect notice(tab) == expected and tab.copied() == "https://page.test/?day=77"
+}
 
 test "a link that the browser won't copy is shown, and stays until it's been copied"
     with test_tabs, Copier = FakeCopier { replies: [:refused, :copied, :refused] } {
