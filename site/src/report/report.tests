@@ -1,4 +1,4 @@
-import test_tabs { BrowserTab, css, open_tab }
+import test_tabs { BrowserTab, css, open_tab, wait }
 
 import ../helpers {
   appraise, day_one, goods_shown, lift_tarp, open_ledger, open_saved, progress, saved_day,
@@ -11,8 +11,14 @@ fn headline(tab: BrowserTab) -> Text { tab.texts(css("h2")).join("") }
 
 fn totals(tab: BrowserTab) -> List<Text> { tab.texts(css(".totals dd")) }
 
+const hints: List<Text> = [
+  "twin", "twice", "pair", "rigged", "trick", "secret", "don't tell", "same goods", "uneven",
+  "anchor",
+]
+
 fn gives_secret_away(tab: BrowserTab) -> Bool {
-  ["twin", "twice", "pair", "rigged"].any(word => tab.screen().lower_ascii().contains(word))
+  shown = tab.screen().lower_ascii()
+  hints.any(word => shown.contains(word))
 }
 
 test "a whole day keeps its secret, and ends at a ledger that adds up" {
@@ -70,6 +76,27 @@ test "with no completed pair there's no pull, and the secret is kept" {
   tab = open_ledger(day_one[..each(0, 1, 6)])
   expect headline(tab) == "The troll can't settle up yet."
   expect totals(tab).is_empty() and not gives_secret_away(tab)
+}
+
+// It finds the buttons on the page, so one that's added later is pressed too. It types no estimate,
+// and so never completes a pair.
+test "until there's a pair, no button on any screen hints at the secret" {
+  tab = open_saved([saved_day(1, day_one[..each(0, 1, 6)], is_closed: false)])
+  var presses = Map<Text, Int>()
+  for _ in 0..40 {
+    wait(10s)
+    expect not gives_secret_away(tab)
+    buttons = if tab.count(css("dialog")) > 0 { "dialog button" } else { "button, a" }
+    label = tab.texts(css(buttons)).reversed().min_by(text => presses.get(text) else 0)
+      else panic("every screen has a button")
+    presses.get_or_insert(label, 0) += 1
+    tab.click(css(buttons, text: label))
+    expect not gives_secret_away(tab)
+  }
+
+  expect ["Write it down", "Keep working", "Copy a link for a friend", "Back to the ledger"].all(
+    label => presses.has(label)
+  )
 }
 
 test "the troll can gain nothing, or lose" {
