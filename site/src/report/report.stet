@@ -18,7 +18,11 @@ pub view Report(days: [Shift]) {
     <DayReport key={@shown} played={days[@shown]}/>
     <section class="next">
       <button class="primary" on.click={game.go_to_gate()}>"Work another day"</button>
-      <Share key={@shown} seed={days[@shown].seed}/>
+      <Share
+        key={@shown}
+        seed={days[@shown].seed}
+        has_pair={not ledger.pairs_of(days[@shown]).is_empty()}
+      />
     </section>
     <History days={days} shown={@shown} on.pick={@shown = value}/>
   </article>

@@ -1,4 +1,5 @@
-// A link that deals a friend the same day. It says nothing about the twins.
+// A link that deals a friend the same day. It says nothing about the twins, and only a ledger
+// that has shown a pair lets on that there's a trick.
 import browser
 
 // A test's browser never refuses to copy, so the clipboard is behind a port that a test can fake.
@@ -16,7 +17,7 @@ pub BrowserCopier is Copier {
   }
 }
 
-pub view Share(seed: u32) {
+pub view Share(seed: u32, has_pair: Bool) {
   // A browser may refuse to copy, and then the link is shown to be copied by hand.
   var refused_link: Text? = none
   var is_copied = false
@@ -32,7 +33,11 @@ pub view Share(seed: u32) {
   <button on.click={copy_link()}>"Copy a link for a friend"</button>
   <span role="status">
     if @is_copied {
-      "Copied. They'll get the same carts, so don't tell them the trick."
+      if has_pair {
+        "Copied. They'll get the same carts, so don't tell them the trick."
+      } else {
+        "Copied. They'll get the same carts."
+      }
     }
     if @refused_link is some(link) { "Copy this by hand: {link}" }
   </span>

@@ -23,6 +23,15 @@ test "copying a link mentions the trick only once the ledger has a pair" with te
   expect notice(tab) == expected and tab.copied() == "https://page.test/?day=77"
 }
 
+test "it goes by the ledger that's shown, and not by the other days" with test_tabs {
+  tab = open_saved([saved_day(1, day_one), saved_day(77, drifting[..6])])
+  tab.click("Copy a link for a friend")
+  expect notice(tab) == copied_plainly
+  tab.click("Day 1")
+  tab.click("Copy a link for a friend")
+  expect notice(tab) == copied
+}
+
 test "a link that the browser won't copy is shown, and stays until it's been copied"
     with test_tabs, Copier = FakeCopier { replies: [:refused, :copied, :refused] } {
   tab = open_saved([saved_day(77, day_one)])
