@@ -133,3 +133,26 @@ test "a saved diary that breaks the rules isn't played on, and is set aside" {
   expect progress(tab) == "Cart 1 of 12"
   expect tab.stored(:local, "diary.unread") == saved_diary(broken)
 }
+
+const notice = "Your saved days couldn't be read. "
+  + "Opening the bridge starts a new diary, and the old one is set aside in this browser."
+
+test "the first screen owns up to a diary that can't be read, until a new day has begun" {
+  broken = [saved_day(1, day_one), saved_day(2, [253])]
+  tab = open_saved(broken)
+  expect tab.is_visible(notice)
+  tab.reload()
+  expect tab.is_visible(notice) and has_saved(tab, broken)
+  tab.click("Open the bridge")
+  expect progress(tab) == "Cart 1 of 12"
+  expect tab.stored(:local, "diary.unread") == saved_diary(broken)
+  always(
+    () => not tab.is_visible(notice),
+    () => {
+      make_move(tab, :close_bridge)
+      tab.click("New day")
+      tab.reload()
+      tab.click("New day")
+    },
+  )
+}
