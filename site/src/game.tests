@@ -128,7 +128,7 @@ test "a saved diary that breaks the rules isn't played on, and is set aside" {
     [saved_day(1, [100], is_closed: false), saved_day(2, [100], is_closed: false)],
   )
   tab = open_saved(broken)
-  expect tab.count(css(".report")) == 0
+  expect tab.count(css(".report")) == 0 and tab.is_visible(notice)
   tab.click("Open the bridge")
   expect progress(tab) == "Cart 1 of 12"
   expect tab.stored(:local, "diary.unread") == saved_diary(broken)
@@ -155,4 +155,28 @@ test "the first screen owns up to a diary that can't be read, until a new day ha
       tab.click("New day")
     },
   )
+}
+
+test "however a diary is damaged, the player gets either their days or the notice" {
+  sound = saved_diary([saved_day(1, [100]), saved_day(2, [252])])
+  var rng = random.new(1), notices = 0
+  tab = open_tab("/")
+  for _ in 0..40 {
+    at = rng.below(sound.size)
+    damaged = sound[..at] + ["", "9" + sound[at..], sound[at + 1..]][rng.below(3)]
+    tab.store(:local, "diary", damaged)
+    tab.reload()
+    if tab.is_visible(notice) { notices += 1 }
+    expect tab.is_visible(notice) == tab.is_visible("Open the bridge")
+  }
+
+  expect notices >= 20
+}
+
+test "a new player sees no notice, and nor does one whose diary is sound" {
+  expect not open_tab("/").is_visible(notice)
+  sound: List<Text> = each([], [saved_day(1, [252])])
+  tab = open_saved(sound)
+  tab.visit("/?day=2")
+  expect tab.is_visible("Open the bridge") and not tab.is_visible(notice)
 }
