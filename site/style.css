@@ -94,6 +94,9 @@ button.primary {
   font-weight: bold;
 }
 
+/* The look's own tint is lost on the paper. */
+.alert.warning { border: 2px solid #9a3322 }
+
 .bar button { flex: none; border: 1px solid #6f8784; background: none; color: var(--paper) }
 .bar button:hover { background: #fff2 }
 

@@ -7,9 +7,13 @@ import ./rules/day { Turn }
 import ./rules/diary { Diary }
 import ./rules/shift { Answer, Glimpse, Shift }
 
-live saved = storage.slot("diary", Diary())
+live saved = storage.slot("diary", Diary(), from_text: diary.from_text)
 
 pub live days = @saved.value.days
+
+// A tab that has days of its own plays on with them, even if what's saved still can't be read, as
+// when the browser had no room to save a new diary.
+pub live has_lost_diary = @saved.is_unreadable and @days.is_empty()
 
 // The day that a friend's link names, until it has been played.
 pub live invitation: u32? = match linked_seed(router.query("day")) {

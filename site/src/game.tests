@@ -180,3 +180,43 @@ test "a new player sees no notice, and nor does one whose diary is sound" {
   tab.visit("/?day=2")
   expect tab.is_visible("Open the bridge") and not tab.is_visible(notice)
 }
+
+test "a diary with no list of days isn't taken for an empty one" {
+  damaged = saved_diary([saved_day(1, day_one)]).replace("days", "ays")
+  tab = open_tab("/")
+  tab.store(:local, "diary", damaged)
+  tab.reload()
+  expect tab.is_visible(notice)
+  tab.click("Open the bridge")
+  expect tab.stored(:local, "diary.unread") == damaged
+}
+
+test "the notice doesn't come back, though there's no room to save the new diary" {
+  broken = [saved_day(1, [253])]
+  tab = open_saved(broken)
+  tab.set_storage_full(true)
+  expect tab.is_visible(notice)
+  for move in [Move.open_bridge, :close_bridge, :ask_for_day] { make_move(tab, move) }
+  expect tab.is_visible("Back to the ledger") and not tab.is_visible(notice)
+  expect has_saved(tab, broken)
+}
+
+test "a day that's begun in one tab takes the notice from another" {
+  first = open_saved([saved_day(1, [253])])
+  second = open_tab("/")
+  expect second.is_visible(notice)
+  make_move(first, :open_bridge)
+  make_move(first, :close_bridge)
+  second.click("New day")
+  expect not second.is_visible(notice)
+}
+
+test "a tab that read the diary before it was damaged keeps its days, and has no notice" {
+  tab = open_saved([saved_day(1, day_one)])
+  tab.visit("/?day=2")
+  tab.store(:local, "diary", "damaged")
+  expect not tab.is_visible(notice)
+  tab.click("Open the bridge")
+  expect has_saved(tab, [saved_day(1, day_one), saved_day(2, [], is_closed: false)])
+  expect tab.stored(:local, "diary.unread") == "damaged"
+}

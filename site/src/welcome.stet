@@ -20,6 +20,11 @@ pub view Welcome() {
     <div class="desk">
       <PriceBoard/>
       <div class="briefing">
+        if game.has_lost_diary {
+          <p class="alert warning" role="alert">
+            "Your saved days couldn't be read. Opening the bridge starts a new diary, and the old one is set aside in this browser."
+          </p>
+        }
         <p>
           <b>"You're the new appraiser at the toll bridge. "</b>
           "Glimpse {cart_count} carts and say what each is worth. The troll will shout a number from his wheel first. It means nothing. "

@@ -28,8 +28,6 @@ h2 {
   line-height: 1.1;
 }
 
-.warning { border: 2px solid #9a3322 }
-
 .totals {
   display: grid;
   grid-template-columns: repeat(4, auto);

@@ -34,6 +34,11 @@ pub fn Diary.new() -> Diary {
   Diary {}
 }
 
+// Without its list of days, a damaged diary would be read as an empty one, and nobody would be told.
+pub fn from_text(text: Str) -> Diary? {
+  if text.contains(`"days"`) { json.try_decode<Diary>(text) } else { none }
+}
+
 pub fn Diary.is_under_way(self) -> Bool {
   claim result == any played in @days { not played.is_over() }
 
