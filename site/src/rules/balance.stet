@@ -25,8 +25,6 @@ pub proof fn morning_cart_opens(traffic: Day, answers: [Answer], turn: Turn) {
   require turn < pair_count
   claim opens_high(traffic, answers, turn)
     == (traffic.twin_of(turn) < answers.size and traffic.pairs[turn].first.is_high())
-
-  day.twin_is_found(traffic, turn)
 }
 
 pub proof fn whole_day_is_even(traffic: Day, answers: [Answer]) {
