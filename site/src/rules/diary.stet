@@ -34,7 +34,7 @@ pub fn Diary.new() -> Diary {
   Diary {}
 }
 
-// Without its list of days, a damaged diary would be read as an empty one, and nobody would be told.
+// A diary whose list of days is missing would otherwise be read as an empty one.
 pub fn from_text(text: Str) -> Diary? {
   if text.contains(`"days"`) { json.try_decode<Diary>(text) } else { none }
 }
