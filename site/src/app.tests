@@ -193,6 +193,6 @@ test "a link's day has its own carts at the bridge, and in the ledger" {
   }
 
   expect tab.texts(css(".gain b")) == ["+1", "−10", "+40", "+40", "−22", "−25"]
-  expect tab.texts(css(".totals dd")) == ["622", "646", "636", "3%"]
+  expect tab.texts(css(".totals dd")) == ["622", "646", "636", "3%", "15"]
   expect tab.texts(css(".order .number")).join(" ") == "37 142 52 148 163 31 58 169 156 174 44 26"
 }

@@ -39,6 +39,9 @@ pub fn progress(tab: BrowserTab) -> Text { tab.texts(css(".progress")).join("") 
 // The estimates that rules/ledger.tests adds up by hand.
 pub const day_one = [100, 110, 95, 130, 90, 105, 120, 101, 135, 80, 112, 90]
 
+// Estimates for day 77 that gain the troll 128 coins, and miss by 11.
+pub const day_77 = [100, 125, 110, 120, 100, 105, 95, 105, 125, 120, 118, 85]
+
 // A player who pays the troll no heed, and is more generous in the afternoon.
 pub const drifting = [100, 100, 100, 100, 100, 100, 120, 120, 120, 120, 120, 120]
 

@@ -4,9 +4,18 @@ import extra/data_table
 
 import ../rules/ledger
 import ../rules/shift { Shift }
-import ./verdict { coins, pull_text, signed }
+import ./verdict { coins, miss_text, pull_text, signed }
 
-data DayRow { number: Int, glimpse: Int, pairs: Int, gain: Int, pull: Int?, is_uneven: Bool }
+data DayRow {
+  number: Int,
+  glimpse: Int,
+  pairs: Int,
+  gain: Int,
+  pull: Int?,
+  miss: Int?,
+  is_uneven: Bool,
+}
+
 DayRow is fields.Fields
 
 fn row_of(at: Int, played: Shift) -> DayRow {
@@ -17,6 +26,7 @@ fn row_of(at: Int, played: Shift) -> DayRow {
     pairs: pairs.size,
     gain: ledger.total_gain(pairs),
     pull: ledger.pull_percent(pairs),
+    miss: ledger.miss(pairs),
     is_uneven: ledger.are_uneven(pairs),
   }
 }
@@ -30,6 +40,7 @@ pub view History(days: [Shift], shown: Int, on.pick: Int) {
     data_table.column("pairs", "Pairs"),
     data_table.column("gain", "Coins"),
     data_table.column("pull", "Pull"),
+    data_table.column("miss", "Miss"),
   ]
   live table = data_table.table(
     @rows,
@@ -64,6 +75,7 @@ pub view History(days: [Shift], shown: Int, on.pick: Int) {
               "{pull_text(row.pull)}"
               if row.is_uneven { <em>" uneven"</em> }
             }
+            "miss" => "{miss_text(row.miss)}"
             else => "{row.pairs}"
           }
         }

@@ -7,9 +7,9 @@ with test_tabs
 test "each day has a row, and the overall pull weighs every pair alike" {
   tab = open_diary([day_one, [100, 100], [100, 100, 120, 100, 100, 100, 100]])
   expect tab.texts(css(".history td")).filter(cell => not cell.is_empty()) == [
-    "Day 3", "4s", "1", "−20", "−22% uneven",
-    "Day 2", "4s", "0", "0", "none",
-    "Day 1", "4s", "6", "+112", "16%",
+    "Day 3", "4s", "1", "−20", "−22% uneven", "10",
+    "Day 2", "4s", "0", "0", "none", "none",
+    "Day 1", "4s", "6", "+112", "16%", "16",
   ]
 
   // That's 112 - 20 coins, over 704 + 90.
@@ -21,8 +21,8 @@ test "each day is reckoned by its own carts, and the troll can be down overall" 
   contrary = saved_day(4_294_967_295, [250, 0, 100, 100, 100, 100, 200, 50])
   tab = open_saved([saved_day(1, day_one), contrary])
   expect tab.texts(css(".history td")).filter(cell => not cell.is_empty()) == [
-    "Day 2", "4s", "2", "−400", "−185%",
-    "Day 1", "4s", "6", "+112", "16%",
+    "Day 2", "4s", "2", "−400", "−185%", "100",
+    "Day 1", "4s", "6", "+112", "16%", "16",
   ]
 
   // That's 112 - 400 coins, over 704 + 216.
@@ -33,8 +33,8 @@ test "an uneven day's row says so, and its pairs still count" {
   tab = open_saved([saved_day(77, drifting[..8]), saved_day(1, [100; 12])])
   expect tab.count(css(".verdict .warning")) == 0
   expect tab.texts(css(".history td")).filter(cell => not cell.is_empty()) == [
-    "Day 2", "4s", "6", "0", "0%",
-    "Day 1", "4s", "2", "−40", "−16% uneven",
+    "Day 2", "4s", "6", "0", "0%", "13",
+    "Day 1", "4s", "2", "−40", "−16% uneven", "10",
   ]
   expect tab.is_visible("Over 8 completed pairs, the troll is 40 coins down, with a pull of −4%.")
   tab.click("Day 1")
@@ -53,6 +53,19 @@ test "uneven days sort among the others, by the pull's value" {
   expect pulls(tab) == rising
   tab.click("Pull")
   expect pulls(tab) == rising.reversed()
+}
+
+fn misses(tab: BrowserTab) -> List<Text> {
+  tab.texts(css(".history td")).filter(cell => not cell.is_empty()).chunks(6).map(row => row[5])
+}
+
+// As text, 112 would come before 16, and 8 after it.
+test "days sort by their miss, as a number" {
+  tab = open_diary([day_one, [100], [0; 7], [120; 7]])
+  tab.click("Miss")
+  expect misses(tab) == ["8", "16", "112", "none"]
+  tab.click("Miss")
+  expect misses(tab) == ["112", "16", "8", "none"]
 }
 
 test "an earlier day's ledger can be read again" {

@@ -1,7 +1,7 @@
 import test_tabs { BrowserTab, css, open_tab, wait }
 
 import ../helpers {
-  appraise, day_one, goods_shown, lift_tarp, open_ledger, open_saved, progress, saved_day,
+  appraise, day_77, day_one, goods_shown, lift_tarp, open_ledger, open_saved, progress, saved_day,
   start_day,
 }
 
@@ -32,15 +32,15 @@ test "a whole day keeps its secret, and ends at a ledger that adds up" {
   expect gives_secret_away(tab) and tab.is_focused(css("h2"))
   expect headline(tab) == "The troll gained 112 coins merely by speaking first."
   expect tab.texts(css(".totals dt"))
-    == ["After low numbers", "After high numbers", "True worth", "The troll's pull"]
-  expect totals(tab) == ["578", "690", "670", "16%"]
+    == ["After low numbers", "After high numbers", "True worth", "The troll's pull", "Your miss"]
+  expect totals(tab) == ["578", "690", "670", "16%", "16"]
   expect tab.has_text(
     css(".working"),
     "Over 6 completed pairs, his numbers rose by 704 and your estimates moved by +112.",
   )
   expect tab.count(css(".coin")) == 112 and tab.count(css(".left-out")) == 0
   tab.reload()
-  expect totals(tab) == ["578", "690", "670", "16%"]
+  expect totals(tab) == ["578", "690", "670", "16%", "16"]
 }
 
 test "closing early counts only the completed pairs" {
@@ -49,8 +49,16 @@ test "closing early counts only the completed pairs" {
   tab.click("Close early")
   tab.click("Close the bridge")
   expect headline(tab) == "The troll gained 54 coins merely by speaking first."
-  expect totals(tab) == ["196", "250", "230", "24%"]
+  expect totals(tab) == ["196", "250", "230", "24%", "14"]
   expect tab.has_text(css(".left-out"), "leaves out 4 carts whose twins you didn't appraise.")
+}
+
+// After seven carts, only the second and the seventh count.
+test "the miss is over the carts of completed pairs" {
+  whole = open_saved([saved_day(77, day_77)])
+  expect headline(whole) == "The troll gained 128 coins merely by speaking first."
+  expect totals(whole)[3..] == ["18%", "11"]
+  expect totals(open_saved([saved_day(77, day_77[..7])]))[4] == "15"
 }
 
 test "every cart that's left out is owned up to" {
@@ -102,10 +110,10 @@ test "until there's a pair, no button on any screen hints at the secret" {
 test "the troll can gain nothing, or lose" {
   tab = open_ledger([100; 12])
   expect headline(tab) == "The troll gained nothing by speaking first."
-  expect totals(tab) == ["600", "600", "670", "0%"]
+  expect totals(tab) == ["600", "600", "670", "0%", "13"]
   contrary = open_ledger([100, 100, 101, 100, 100, 100, 100])
   expect headline(contrary) == "The troll lost 1 coin by opening his mouth."
-  expect totals(contrary) == ["101", "100", "112", "−1%"]
+  expect totals(contrary) == ["101", "100", "112", "−1%", "12"]
   expect contrary.count(css(".troll.glum")) == 1 and contrary.count(css(".coin")) == 0
 }
 
@@ -129,7 +137,7 @@ test "another day can be put off, or begun" {
   tab.click("New day")
   expect tab.is_focused("Open the bridge")
   tab.click("Back to the ledger")
-  expect totals(tab) == ["578", "690", "670", "16%"]
+  expect totals(tab) == ["578", "690", "670", "16%", "16"]
   tab.click("Work another day")
   tab.click("Open the bridge")
   expect progress(tab) == "Cart 1 of 12"
@@ -143,7 +151,7 @@ test "a link to a new day opens at the first screen, and one to a played day doe
   tab.visit("/?day=2")
   expect tab.is_visible("Open the bridge")
   tab.visit("/?day=1")
-  expect totals(tab) == ["578", "690", "670", "16%"]
+  expect totals(tab) == ["578", "690", "670", "16%", "16"]
 }
 
 // The gains are 35, 30, 25, 29, 0 and -7. Swapping the last two, or not, makes 112, 112, 126

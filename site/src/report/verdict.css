@@ -30,7 +30,7 @@ h2 {
 
 .totals {
   display: grid;
-  grid-template-columns: repeat(4, auto);
+  grid-template-columns: repeat(5, auto);
   justify-content: space-between;
   gap: 0.5rem 1rem;
   margin: 1rem 0 0.75rem;

@@ -13,6 +13,8 @@ pub fn pull_text(pull: Int?) -> Text {
   if percent < 0 { "−{-percent}%" } else { "{percent}%" }
 }
 
+pub fn miss_text(miss: Int?) -> Text { miss.map(count => "{count}") else "none" }
+
 fn headline(gain: Int) -> Text {
   if gain > 0 {
     return "The troll gained {coins(gain)} merely by speaking first."
@@ -67,10 +69,12 @@ pub view Verdict(pairs: [Twins]) {
         </div>
         <div><dt>"True worth"</dt><dd>"{ledger.total_worth(pairs)}"</dd></div>
         <div><dt>"The troll's pull"</dt><dd>{pull_text(ledger.pull_percent(pairs))}</dd></div>
+        <div><dt>"Your miss"</dt><dd>{miss_text(ledger.miss(pairs))}</dd></div>
       </dl>
       <p class="working">
         "Over {pairs.size.with_noun("completed pair", "completed pairs")}, his numbers rose by {ledger.total_number_gap(pairs)} and your estimates moved by {signed(@gain)}. "
-        "Ignoring him is a pull of 0%, and repeating him is 100%."
+        "Ignoring him is a pull of 0%, and repeating him is 100%. "
+        "Your miss is how many coins you were from a cart's true worth, on average."
       </p>
     </div>
   </div>

@@ -4,7 +4,7 @@ import ./day { Cart, Day, Turn, cart_count, pair_count }
 import ./ledger { Twins, are_true_pairs, has_each_pair_once, is_paired }
 import ./shift { Answer, Shift }
 
-type Column = after_high | after_low | number_gap | worth | carts
+type Column = after_high | after_low | number_gap | worth | distance | carts
 
 // What one cart adds to a column.
 spec fn amount(column: Column, cart: Cart, answer: Answer) -> Int {
@@ -14,6 +14,7 @@ spec fn amount(column: Column, cart: Cart, answer: Answer) -> Int {
     :after_low => if is_high { 0 } else { answer.estimate }
     :number_gap => if is_high { cart.number } else { -cart.number }
     :worth => cart.load.worth()
+    :distance => (answer.estimate - cart.load.worth()).abs()
     :carts => 1
   }
 }
@@ -35,7 +36,13 @@ pub spec fn totals_match_the_carts(pairs: [Twins], traffic: Day, answers: [Answe
     and pairs.sum(twins => twins.high.cart.number) - pairs.sum(twins => twins.low.cart.number)
       == total(:number_gap, traffic, answers)
     and 2 * pairs.sum(twins => twins.high.cart.load.worth()) == total(:worth, traffic, answers)
+    and pairs.sum(twins => distance_of(twins)) == total(:distance, traffic, answers)
     and 2 * pairs.size == total(:carts, traffic, answers)
+}
+
+pub spec fn distance_of(twins: Twins) -> Int {
+  (twins.low.answer.estimate - twins.low.cart.load.worth()).abs()
+    + (twins.high.answer.estimate - twins.high.cart.load.worth()).abs()
 }
 
 pub proof fn columns_add_up(pairs: [Twins], traffic: Day, answers: [Answer]) {
@@ -60,6 +67,8 @@ proof fn rows_are_plain(pairs: [Twins]) {
     == pairs.sum(twins => twins.high.cart.number) - pairs.sum(twins => twins.low.cart.number)
   claim pairs.sum(twins => row_before(:worth, twins, cart_count))
     == 2 * pairs.sum(twins => twins.high.cart.load.worth())
+  claim pairs.sum(twins => row_before(:distance, twins, cart_count))
+    == pairs.sum(twins => distance_of(twins))
   claim pairs.sum(twins => row_before(:carts, twins, cart_count)) == 2 * pairs.size
 }
 

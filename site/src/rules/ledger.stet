@@ -198,3 +198,27 @@ spec fn repeats_troll(twins: Twins) -> Bool {
   twins.low.answer.estimate == twins.low.cart.number
     and twins.high.answer.estimate == twins.high.cart.number
 }
+
+// How far a pair's two estimates were from its worth, added together.
+fn Twins.distance(self) -> Int {
+  (@worth() - @low.answer.estimate).abs() + (@worth() - @high.answer.estimate).abs()
+}
+
+// The player's miss: how far an estimate was from its cart's worth, on average. It's to the nearest
+// coin, and a half goes up.
+pub fn miss(pairs: [Twins]) -> Int? {
+  spec carts = 2 * pairs.size
+  claim (result is none) == pairs.is_empty()
+  claim if result is some(coins) {
+    (2 * coins - 1) * carts <= 2 * total_distance(pairs) < (2 * coins + 1) * carts
+  }
+
+  if pairs.is_empty() { return none }
+  (total_distance(pairs) + pairs.size) / (2 * pairs.size)
+}
+
+fn total_distance(pairs: [Twins]) -> Int {
+  claim result == pairs.sum(twins => audit.distance_of(twins))
+
+  pairs.sum(twins => twins.distance())
+}

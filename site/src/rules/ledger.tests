@@ -47,6 +47,12 @@ test "repeating the troll is a pull of 100, and defying him is a negative one" (
   expect pull_percent(play(seed, (_, cart) => 200 - cart.number)) == -100
 }
 
+test "a miss is to the nearest coin, a half goes up, and too low doesn't cancel too high" {
+  (extra, expected) = each((0, 10), (5, 10), (6, 11), (17, 11), (18, 12))
+  pairs = play(1, (turn, cart) => cart.load.worth() + if turn == 0 { 10 + extra } else { -10 })
+  expect miss(pairs) == expected
+}
+
 test "growing more generous in the afternoon isn't taken for a pull" (seed: u32) {
   pairs = play(seed, (turn, cart) => cart.load.worth() + if turn < 6 { -20 } else { 30 })
   expect total_gain(pairs) == 0
@@ -84,7 +90,7 @@ test "a saved day's totals match a plain model, wherever it stops" (
   for turn in 0..count { played.answer(turn, said[turn]) }
 
   traffic = day.deal(seed)
-  var after_high = 0, after_low = 0, gap = 0, worth = 0
+  var after_high = 0, after_low = 0, gap = 0, worth = 0, distance = 0
   for one in 0..count {
     for other in 0..count {
       (a, b) = (traffic.cart(one), traffic.cart(other))
@@ -92,6 +98,8 @@ test "a saved day's totals match a plain model, wherever it stops" (
         after_high += said[one].estimate
         after_low += said[other].estimate
         gap += a.number - b.number
+        distance += (a.load.worth() - said[one].estimate).abs()
+        distance += (b.load.worth() - said[other].estimate).abs()
         worth += 3 * a.load.count(:cheese) + 7 * a.load.count(:goose) + 12 * a.load.count(:barrel)
       }
     }
@@ -104,4 +112,10 @@ test "a saved day's totals match a plain model, wherever it stops" (
   // Each of the afternoon's answers completes a pair, and none of the morning's does.
   expect pairs.size == max(0, count - 6)
   expect (pull_percent(pairs) is none) == (count <= 6)
+  expect miss(pairs)
+    == if count <= 6 {
+      none
+    } else {
+      (F64(distance) / F64(2 * (count - 6)) + 0.5).floor().to_int()
+    }
 }
