@@ -2,7 +2,9 @@
 import fields
 import extra/data_table
 
-import ../rules/ledger
+import ../rules/ledger { Twins }
+import ../rules/luck
+import ../rules/record
 import ../rules/shift { Shift }
 import ./verdict { coins, miss_text, pull_text, signed }
 
@@ -18,8 +20,7 @@ data DayRow {
 
 DayRow is fields.Fields
 
-fn row_of(at: Int, played: Shift) -> DayRow {
-  pairs = ledger.pairs_of(played)
+fn row_of(at: Int, played: Shift, pairs: [Twins]) -> DayRow {
   DayRow {
     number: at + 1,
     glimpse: played.glimpse.seconds,
@@ -32,8 +33,9 @@ fn row_of(at: Int, played: Shift) -> DayRow {
 }
 
 pub view History(days: [Shift], shown: Int, on.pick: Int) {
-  live all_pairs = days.flat_map(played => ledger.pairs_of(played))
-  live rows = List.filled_by(days.size, at => row_of(at, days[at]))
+  live pairs_by_day = days.map(played => ledger.pairs_of(played))
+  live all_pairs = @pairs_by_day.flat_map(pairs => pairs)
+  live rows = List.filled_by(days.size, at => row_of(at, days[at], @pairs_by_day[at]))
   live columns = [
     data_table.column("number", "Day"),
     data_table.column("glimpse", "Glimpse"),
@@ -59,6 +61,7 @@ pub view History(days: [Shift], shown: Int, on.pick: Int) {
         <b>{pull_text(ledger.pull_percent(@all_pairs))}</b>
         "."
       </p>
+      <RecentLuck pairs={record.recent_pairs(@pairs_by_day)}/>
       <data_table.Table table={@table} label="All your days" style.max-height="36rem">
         view cell(row, field) {
           match field {
@@ -82,4 +85,15 @@ pub view History(days: [Shift], shown: Int, on.pick: Int) {
       </data_table.Table>
     </section>
   }
+}
+
+view RecentLuck(pairs: [Twins]) {
+  live odds = luck.odds_of(pairs.map(twins => twins.gain()))
+
+  <p class="recent">
+    "Over your latest {pairs.size.with_noun("pair", "pairs")}, "
+    <b>"{@odds.as_good.with_commas()} of the {@odds.ways.with_commas()}"</b>
+    " ways of swapping would leave him at least as well off. "
+    if @odds.are_long() { "So luck is a poor explanation." } else { "That doesn't rule luck out." }
+  </p>
 }

@@ -1,6 +1,6 @@
 import test_tabs { BrowserTab, css }
 
-import ../helpers { day_one, drifting, open_diary, open_ledger, open_saved, saved_day }
+import ../helpers { day_77, day_one, drifting, open_diary, open_ledger, open_saved, saved_day }
 
 with test_tabs
 
@@ -102,4 +102,36 @@ test "each new day has carts, a glimpse and a link of its own" {
   expect tab.texts(css(".history td")).filter(cell => cell.ends_with("s")) == ["2s", "8s", "4s"]
   (first, second, third) = (link_to(tab, "Day 1"), link_to(tab, "Day 2"), link_to(tab, "Day 3"))
   expect first.ends_with("?day=1") and first != second and second != third
+}
+
+fn luck_check(tab: BrowserTab) -> Text { tab.texts(css(".history .recent")).join("") }
+
+fn check_of(pairs: Str, odds: Str, reading: Str) -> Text {
+  "Over your latest {pairs}, {odds} ways of swapping would leave him at least as well off. {reading}"
+}
+
+const poor = "So luck is a poor explanation."
+const possible = "That doesn't rule luck out."
+
+test "two days together can rule luck out" {
+  tab = open_saved([saved_day(77, day_77), saved_day(1, day_one)])
+  expect misses(tab) == ["16", "11"] and tab.has_text(css(".history"), "with a pull of 17%.")
+  expect luck_check(tab) == check_of("12 pairs", "4 of the 4,096", poor)
+}
+
+test "the check is over the latest five days that have a pair, and the pull is over them all" {
+  flat = [2, 3, 4].map(seed => saved_day(u32(seed), [100; 12]))
+  days = [saved_day(77, day_77), saved_day(1, day_one)] + flat + [saved_day(5, [100, 100])]
+  expect luck_check(open_saved(days))
+    == check_of("30 pairs", "1,048,576 of the 1,073,741,824", poor)
+  tab = open_saved(days + [saved_day(6, [100; 12])])
+  expect luck_check(tab) == check_of("30 pairs", "67,108,864 of the 1,073,741,824", possible)
+  expect tab.is_visible("Over 36 completed pairs, the troll is 240 coins up, with a pull of 6%.")
+}
+
+test "a day that was closed early is one of the five, if it has a pair" {
+  short: List<Int> = day_one[..7]
+  expect luck_check(open_diary([short, []])) == check_of("1 pair", "1 of the 2", possible)
+  expect luck_check(open_diary([day_one, short, short, short, short, short]))
+    == check_of("5 pairs", "1 of the 32", poor)
 }

@@ -2,6 +2,7 @@
 import ../game
 import ../rules/day
 import ../rules/ledger
+import ../rules/record
 import ../rules/shift { Shift }
 import ./chance { Chance }
 import ./history { History }
@@ -18,11 +19,7 @@ pub view Report(days: [Shift]) {
     <DayReport key={@shown} played={days[@shown]}/>
     <section class="next">
       <button class="primary" on.click={game.go_to_gate()}>"Work another day"</button>
-      <Share
-        key={@shown}
-        seed={days[@shown].seed}
-        has_pair={not ledger.pairs_of(days[@shown]).is_empty()}
-      />
+      <Share key={@shown} seed={days[@shown].seed} has_pair={record.has_pair(days[@shown])}/>
     </section>
     <History days={days} shown={@shown} on.pick={@shown = value}/>
   </article>

@@ -58,6 +58,29 @@ proof fn each_total_splits(totals: [Int], gain: Int, least: Int) {
     == totals.count(total => total >= least - gain) + totals.count(total => total >= least + gain)
 }
 
+// Thirty pairs have a billion ways, which is too many to list, so this counts them a pair at a
+// time.
+//
+// The pairs that are still to come can move a total by `reach` either way, in steps of two. So
+// `counts[at]` is how many ways of the pairs so far would pay at least `least - reach + 2 * at`.
+fn count_ways(gains: [Int], least: Int) -> Int {
+  claim result == ways_to_pay(gains, least)
+
+  var reach = gains.sum(gain => gain.abs())
+  var counts = List.filled_by(reach + 1, at => if least - reach + 2 * at <= 0 { 1 } else { 0 })
+  for done, gain in gains {
+    invariant reach == gains[done..].sum(later => later.abs()) and counts.size == reach + 1
+    invariant every at, count in counts {
+      count == ways_to_pay(gains[..done], least - reach + 2 * at)
+    }
+
+    reach -= gain.abs()
+    counts = List.filled_by(reach + 1, at => counts[at] + counts[at + gain.abs()])
+  }
+
+  counts[0]
+}
+
 pub data Odds { as_good: Int, ways: Int }
 
 // How many of the possible totals would pay the troll at least what he got.
@@ -71,11 +94,10 @@ pub fn odds_of(gains: [Int]) -> Odds {
   // Luck is never ruled out for a troll who gained nothing, or on fewer than five pairs.
   claim if result.are_long() { gains.sum() > 0 and gains.size >= 5 }
 
-  totals = possible_totals(gains)
   actual = gains.sum()
   proof keeping_all_is_a_way(gains)
   proof swapping_all_mirrors(gains, actual, actual)
-  Odds { as_good: totals.count(total => total >= actual), ways: totals.size }
+  Odds { as_good: count_ways(gains, actual), ways: 1 << gains.size }
 }
 
 proof fn keeping_all_is_a_way(gains: [Int]) {

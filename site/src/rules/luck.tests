@@ -29,3 +29,29 @@ test "on a whole day, three ways in 64 are long odds, and four aren't" {
   four = odds_of([50, 50, 50, 50, -2, -3])
   expect four == Odds { as_good: 4, ways: 64 } and not four.are_long()
 }
+
+// This model tallies how many ways lead to each total.
+test "the odds of five whole days match a tally of their totals" (said: [Said; 30]) {
+  gains = said.map(pair => Int(pair.after_high) - pair.after_low)
+  var tally = Map<Int, Int>()
+  tally[0] = 1
+  for gain in gains {
+    var next = Map<Int, Int>()
+    for total, ways in tally {
+      next.get_or_insert(total + gain, 0) += ways
+      next.get_or_insert(total - gain, 0) += ways
+    }
+
+    tally = next
+  }
+
+  as_good = tally.map((total, ways) => if total >= gains.sum() { ways } else { 0 }).sum()
+  expect odds_of(gains) == Odds { as_good, ways: 1_073_741_824 }
+}
+
+test "the greatest gains are counted exactly" {
+  expect odds_of([252; 30]).as_good == 1 and odds_of([-252; 30]).as_good == 1_073_741_824
+
+  // That's the ways to pick 15 or more of 30.
+  expect odds_of(List.filled_by(30, at => if at < 15 { 252 } else { -252 })).as_good == 614_429_672
+}
