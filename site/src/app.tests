@@ -4,7 +4,7 @@ import ./helpers {
   appraise, day_one, goods_shown, lift_tarp, open_diary, progress, start_day, wait_for_question,
   write_down,
 }
-import ./rules/load { Good, all_loads }
+import ./rules/load { Good, market_loads, ordinary_loads }
 
 with test_tabs
 
@@ -29,7 +29,9 @@ test "the first screen doesn't show day 0's first cart before its glimpse" {
 test "the goods on the first screen are those of no cart that can be dealt" {
   on_show = goods_shown(open_tab("/"))
   expect on_show.all(count => count > 0)
-  for dealt in all_loads() { expect Good.all.map(good => dealt.count(good)) != on_show }
+  for dealt in ordinary_loads() + market_loads() {
+    expect Good.all.map(good => dealt.count(good)) != on_show
+  }
 }
 
 test "a glimpse lasts as long as its button says" {

@@ -3,7 +3,7 @@
 // Every load crosses once in the morning and once in the afternoon.
 import random { Rng }
 
-import ./load { Load, all_loads }
+import ./load { Load, ordinary_loads }
 import ./wheel { HighNumber, LowNumber }
 
 pub const pair_count = 6
@@ -99,7 +99,7 @@ fn deal_pairs(edit rng: Rng) -> List<Pair> {
   claim result.all_distinct(pair => pair.first.load.mix())
   claim 2 * result.count(pair => pair.first.is_high()) == pair_count
 
-  loads = rng.sample(all_loads(), pair_count)
+  loads = rng.sample(ordinary_loads(), pair_count)
   lows = shuffled(wheel.low_numbers, edit rng)
   highs = shuffled(wheel.high_numbers, edit rng)
   var pairs = List<Pair>()

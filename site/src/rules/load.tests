@@ -16,7 +16,7 @@ test "no cart carries a load that's too sparse, too full, too cheap or too dear"
 }
 
 test "there are many mixes of goods, and no two are the same" {
-  loads = all_loads()
+  loads = ordinary_loads()
   expect loads.size > 50
   expect loads.all(load => loads.count(other => other.has_same_goods(load)) == 1)
 }
@@ -38,7 +38,7 @@ test "a rearranged load has the same goods in other places" (seed: u32) {
 
 test "sorting any rearrangement gives back the tidy load" (seed: u32) {
   var rng = random.new(seed)
-  tidy = rng.choice(all_loads()) else panic("there are loads")
+  tidy = rng.choice(ordinary_loads()) else panic("there are loads")
   moved = tidy.rearranged(edit rng)
   var sorted = List<Good?>.filled(place_count, none)
   for at, place in moved.places {
@@ -46,4 +46,39 @@ test "sorting any rearrangement gives back the tidy load" (seed: u32) {
   }
 
   expect sorted == tidy.places
+}
+
+fn counts(load: Load) -> List<Int> { Good.all.map(good => load.count(good)) }
+
+// At best, each place that doesn't hold the commonest good changes, and so does one that did.
+test "a market has every mix of 13 to 18 goods that's worth 60 to 140, if it can be disguised" {
+  var expected = List<List<Int>>()
+  for cheeses in 0..=21 {
+    for geese in 0..=21 {
+      for barrels in 0..=21 {
+        if 13 <= cheeses + geese + barrels <= 18
+            and 60 <= 3 * cheeses + 7 * geese + 12 * barrels <= 140
+            and 2 * (21 - max(cheeses, max(geese, barrels))) >= 11 {
+          expected.push([cheeses, geese, barrels])
+        }
+      }
+    }
+  }
+
+  expect market_loads().map(counts) == expected
+  expect expected.has([0, 15, 0]) and expected.has([15, 0, 3]) and expected.has([2, 0, 11])
+}
+
+test "every market load can be rearranged, and sorts with each good in a place of its own" {
+  var rng = random.new(1)
+  for packed in market_loads() {
+    moved = packed.rearranged(edit rng)
+    var sorted = List<Good?>.filled(place_count, none)
+    for at, place in moved.places {
+      if place is not none { sorted[moved.sorted_place(at)] = place }
+    }
+
+    expect sorted.filter(place => place is not none)
+      == packed.places.filter(place => place is not none)
+  }
 }
