@@ -34,7 +34,7 @@ view Page() {
         </Bar>
         <Crossing
           key="{today.seed}-{turn}"
-          traffic={day.deal(today.seed)}
+          traffic={day.deal(:ordinary, today.seed)}
           turn={turn}
           glimpse={today.glimpse}
           is_interrupted={game.close_early.running}

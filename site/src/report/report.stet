@@ -42,7 +42,7 @@ view DayReport(played: Shift) {
       }
     </section>
     <section class="workings">
-      <Order traffic={day.deal(played.seed)} appraised={played.answers.size}/>
+      <Order traffic={day.deal(:ordinary, played.seed)} appraised={played.answers.size}/>
       <Chance pairs={@pairs}/>
     </section>
     <Anchoring/>

@@ -89,7 +89,7 @@ test "just the uneven days have the warning and the remark, with their own figur
   tab = open_tab("/")
   for (seed, stop) in days_with_pairs() {
     show_day(tab, seed, List.filled_by(stop, _ => rng.below(253)))
-    (high_first, low_first) = orders_of(day.deal(seed), stop)
+    (high_first, low_first) = orders_of(day.deal(:ordinary, seed), stop)
     is_uneven = high_first != low_first
     expect warnings(tab)
       == if is_uneven { [warning_of("{high_first} of {high_first + low_first}")] } else { [] }

@@ -1,14 +1,21 @@
 // A day's traffic: which carts cross, in what order, and what the troll shouts at each.
 //
 // Every load crosses once in the morning and once in the afternoon.
+import json { Json }
 import random { Rng }
 
-import ./load { Load, ordinary_loads }
+import ./load { Load, market_loads, ordinary_loads }
 import ./wheel { HighNumber, LowNumber }
 
 pub const pair_count = 6
 pub const cart_count = 2 * pair_count
 pub const fewest_between = 3
+
+// With a market's loads this far apart, no one figure is close to them all.
+const least_spread = 120
+
+pub type Kind = ordinary | market
+pub Kind is Json
 
 // A cart's place in the day's order, counted from 0.
 pub type Turn = Int where 0 <= it < cart_count
@@ -28,13 +35,24 @@ pub type Pair { pub readonly first: Cart, pub readonly second: Cart }
 
 // `pairs` is in the morning's order, and `returns` says which of them comes back at each turn of
 // the afternoon.
-pub type Day { pub readonly pairs: List<Pair>, returns: List<Int> }
+pub type Day { pub readonly kind: Kind, pub readonly pairs: List<Pair>, returns: List<Int> }
   claim @pairs.size == pair_count
   claim is_permutation(@returns, range_list(0, pair_count))
   claim every at, pair in @returns { pair_count + at - pair - 1 >= fewest_between }
   claim @pairs.all_distinct(pair => pair.first.load.mix())
   // The high number comes first for just half of the pairs.
   claim 2 * @pairs.count(pair => pair.first.is_high()) == pair_count
+  claim every pair in @pairs { suits(pair.first.load, @kind) }
+  claim if @kind is :market { is_spread_out(@pairs.map(pair => pair.first.load.worth())) }
+
+spec fn suits(load: Load, kind: Kind) -> Bool {
+  if kind is :market { load.suits_market_day() } else { load.suits_ordinary_day() }
+}
+
+// The three dearest together are worth at least 120 more than the three cheapest.
+pub spec fn is_spread_out(worths: [Int]) -> Bool {
+  worths.size == 6 and worths.sorted()[3..].sum() - worths.sorted()[..3].sum() >= 120
+}
 
 pub fn Day.cart(self, turn: Turn) -> Cart {
   if turn < pair_count { @pairs[turn].first } else { @pairs[@returns[turn - pair_count]].second }
@@ -88,18 +106,36 @@ spec fn is_over_worth(day: Day, turn: Int) -> Bool {
   0 <= turn < cart_count and day.cart(turn).number > day.cart(turn).load.worth()
 }
 
-// The same seed always gives the same day, which is how a day is saved and shared.
-pub fn deal(seed: u32) -> Day {
-  var rng = random.new(seed)
-  Day { pairs: deal_pairs(edit rng), returns: deal_returns(edit rng) }
+// The same kind and seed always give the same day, which is how a day is saved and shared.
+pub fn deal(kind: Kind, seed: u32) -> Day {
+  claim result.kind == kind
+
+  // A market's generator is one that no ordinary day has, so neither day gives the other away.
+  var rng = random.new(if kind is :market { -1 - Int(seed) } else { Int(seed) })
+  loads = match kind {
+    :ordinary => rng.sample(ordinary_loads(), pair_count)
+    :market => pick_market_loads(edit rng)
+  }
+
+  Day { kind, pairs: deal_pairs(loads, edit rng), returns: deal_returns(edit rng) }
 }
 
-fn deal_pairs(edit rng: Rng) -> List<Pair> {
+// Picks until the loads are far enough apart in worth, which about one try in six manages.
+fn pick_market_loads(edit rng: Rng) -> List<Load> {
+  stock = market_loads()
+  loop {
+    loads = rng.sample(stock, pair_count)
+    worths = loads.map(load => load.worth()).sorted()
+    if worths[3..].sum() - worths[..3].sum() >= least_spread { return loads }
+  }
+}
+
+fn deal_pairs(loads: [Load], edit rng: Rng) -> List<Pair> {
+  proved require loads.size == pair_count and loads.all_distinct(load => load.mix())
   claim result.size == pair_count
   claim result.all_distinct(pair => pair.first.load.mix())
   claim 2 * result.count(pair => pair.first.is_high()) == pair_count
 
-  loads = rng.sample(ordinary_loads(), pair_count)
   lows = shuffled(wheel.low_numbers, edit rng)
   highs = shuffled(wheel.high_numbers, edit rng)
   var pairs = List<Pair>()

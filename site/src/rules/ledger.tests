@@ -9,7 +9,7 @@ fn answers_of(estimates: [Int]) -> List<Answer> {
 const day_one = [100, 110, 95, 130, 90, 105, 120, 101, 135, 80, 112, 90]
 
 fn pairs_after(count: Int) -> List<Twins> {
-  completed_pairs(day.deal(1), answers_of(day_one[..count]))
+  completed_pairs(day.deal(:ordinary, 1), answers_of(day_one[..count]))
 }
 
 test "a whole day adds up as it does by hand" {
@@ -31,11 +31,11 @@ test "a pull is rounded to the nearest percent, and may pass 100 either way" {
   // The first pair to be completed on day 1 is 2 and 6, whose numbers are 90 apart.
   (after_high, pull) = each((100, 0), (104, 4), (105, 6), (96, -4), (95, -6), (252, 169), (0, -111))
   answers = answers_of([100, 100, 100, 100, 100, 100, after_high])
-  expect pull_percent(completed_pairs(day.deal(1), answers)) == pull
+  expect pull_percent(completed_pairs(day.deal(:ordinary, 1), answers)) == pull
 }
 
 fn play(seed: u32, estimate_at: fn(Turn, Cart) -> Int) -> List<Twins> {
-  traffic = day.deal(seed)
+  traffic = day.deal(:ordinary, seed)
   completed_pairs(
     traffic,
     answers_of(List.filled_by(cart_count, turn => estimate_at(turn, traffic.cart(turn)))),
@@ -64,7 +64,7 @@ test "the gain matches a plain model, wherever the day stops" (
   said: [Estimate; 12],
   stop: u8,
 ) {
-  traffic = day.deal(seed)
+  traffic = day.deal(:ordinary, seed)
   count = Int(stop) % 13
   var expected = 0
   for one in 0..count {
@@ -89,7 +89,7 @@ test "a saved day's totals match a plain model, wherever it stops" (
   count = Int(stop) % 13
   for turn in 0..count { played.answer(turn, said[turn]) }
 
-  traffic = day.deal(seed)
+  traffic = day.deal(:ordinary, seed)
   var after_high = 0, after_low = 0, gap = 0, worth = 0, distance = 0
   for one in 0..count {
     for other in 0..count {
