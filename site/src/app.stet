@@ -30,15 +30,15 @@ view Page() {
       :bridge(today, turn) => {
         <Bar>
           <Progress turn={turn}/>
-          <button class="small" on.click={game.close_early(today.seed)}>"Close early"</button>
+          <button class="small" on.click={game.close_early(today.id())}>"Close early"</button>
         </Bar>
         <Crossing
-          key="{today.seed}-{turn}"
-          traffic={day.deal(:ordinary, today.seed)}
+          key="{today.kind.name}-{today.seed}-{turn}"
+          traffic={day.deal(today.kind, today.seed)}
           turn={turn}
           glimpse={today.glimpse}
           is_interrupted={game.close_early.running}
-          on.answer={game.answer(today.seed, turn, value)}
+          on.answer={game.answer(today.id(), turn, value)}
         />
       }
       :ledger => {

@@ -12,8 +12,10 @@ const invited = "Someone has sent you their day. You'll get the same carts and n
 
 test "a link invites you to a day, unless it's garbled" {
   expect open_tab("/?day=1").is_visible(invited)
-  tab = open_tab(each("/", "/?day=", "/?day=goose", "/?day=-1", "/?day=99999999999"))
-  expect not tab.is_visible(invited)
+  tab = open_tab(
+    each("/", "/?day=", "/?day=goose", "/?day=-1", "/?day=99999999999", "/?market=", "/?market=-1")
+  )
+  expect tab.count(css(".invitation")) == 0
   tab.click("Open the bridge")
   expect progress(tab) == "Cart 1 of 12"
 }

@@ -3,7 +3,7 @@ import router
 import storage
 import widgets/dialog
 
-import ./rules/day { Turn }
+import ./rules/day { DayId, Kind, Turn }
 import ./rules/diary { Diary }
 import ./rules/shift { Answer, Glimpse, Shift }
 
@@ -16,12 +16,19 @@ pub live days = @saved.value.days
 pub live has_lost_diary = @saved.is_unreadable and @days.is_empty()
 
 // The day that a friend's link names, until it has been played.
-pub live invitation: u32? = match linked_seed(router.query("day")) {
-  some(seed) if not @saved.value.has_played(seed) => seed
+pub live invitation: DayId? = match linked_day() {
+  some(id) if not @saved.value.has_played(id) => id
   else => none
 }
 
-fn linked_seed(text: Str?) -> u32? { u32.of(try (try text).to_int()) }
+fn linked_day() -> DayId? {
+  for kind in Kind.all {
+    text = router.query(kind.link_name) else continue
+    return DayId { kind, seed: try u32.of(try text.to_int()) }
+  }
+
+  none
+}
 
 // Whether the player has asked for the first screen, by a button or a link.
 var wants_gate = @invitation is not none
@@ -46,18 +53,18 @@ pub fn go_to_gate() { @wants_gate = true }
 pub fn go_to_ledger() { @wants_gate = false }
 
 pub fn begin(glimpse: Glimpse) {
-  seed = @invitation else @saved.value.unplayed_seed(u32(Random.below(1_000_000)))
-  @saved.change(diary => diary.begin(seed, glimpse))
+  id = @invitation else @saved.value.unplayed_day(:ordinary, u32(Random.below(1_000_000)))
+  @saved.change(diary => diary.begin(id, glimpse))
 
   // If another tab turns out to have played that day, its ledger is what's left to see.
   go_to_ledger()
 }
 
-pub fn answer(seed: u32, turn: Turn, given: Answer) {
-  @saved.change(diary => diary.answer(seed, turn, given))
+pub fn answer(id: DayId, turn: Turn, given: Answer) {
+  @saved.change(diary => diary.answer(id, turn, given))
 }
 
-pub action close_early(seed: u32) {
+pub action close_early(id: DayId) {
   skip if running
 
   is_sure = await dialog.confirm(
@@ -66,5 +73,5 @@ pub action close_early(seed: u32) {
     accept: "Close the bridge",
     decline: "Keep working",
   )
-  if is_sure { @saved.change(diary => diary.close(seed)) }
+  if is_sure { @saved.change(diary => diary.close(id)) }
 }

@@ -52,6 +52,26 @@ test "a yes to closing one day doesn't close the next, which another tab has beg
   expect has_saved(tab, latest) and progress(tab) == "Cart 2 of 12"
 }
 
+test "nor does an answer or a yes land on the market day of the same number" {
+  tab = start_day()
+  wait_for_question(tab)
+  tab.click("Less")
+  latest = [saved_day(1, []), saved_day(1, [], is_closed: false, kind: :market)]
+  save_unheard(tab, latest)
+  if each(true, false) { write_down(tab, "7") } else { make_move(tab, :close_bridge) }
+  expect has_saved(tab, latest) and not tab.is_visible("Write it down")
+}
+
+test "a link with both kinds is read by its ordinary day alone" {
+  tab = open_tab(each("/?day=77&market=5", "/?market=5&day=77"))
+  tab.click("Open the bridge")
+  expect has_saved(tab, [saved_day(77, [], is_closed: false)])
+  make_move(tab, :close_bridge)
+  tab.visit(each("/?day=77&market=5", "/?day=goose&market=5"))
+  tab.click("New day")
+  expect tab.count(css(".invitation")) == 0
+}
+
 test "opening the bridge in a tab that slept joins the day that's under way" {
   tab = open_tab("/?day=1")
   latest = [saved_day(2, [100], is_closed: false)]
@@ -125,6 +145,8 @@ test "a saved diary that breaks the rules isn't played on, and is set aside" {
   broken: List<Text> = each(
     [saved_day(1, [100; 13])],
     [saved_day(1, [253])],
+    [saved_day(1, [253], kind: :market)],
+    [saved_day(1, [100], kind: :market).replace("market", "marker")],
     [saved_day(1, [100], is_closed: false), saved_day(2, [100], is_closed: false)],
   )
   tab = open_saved(broken)

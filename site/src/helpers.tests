@@ -1,5 +1,7 @@
 import test_tabs { BrowserTab, css, open_tab, wait }
 
+import ./rules/day { Kind }
+
 // Opens day 1, whose carts are listed in rules/day.tests.
 pub fn start_day() -> BrowserTab {
   tab = open_tab("/?day=1")
@@ -34,6 +36,11 @@ pub fn goods_shown(tab: BrowserTab) -> List<Int> {
   ["cheese", "goose", "barrel"].map(name => tab.count(css(".scene .{name}")))
 }
 
+pub fn close_early(tab: BrowserTab) {
+  tab.click("Close early")
+  tab.click("Close the bridge")
+}
+
 pub fn progress(tab: BrowserTab) -> Text { tab.texts(css(".progress")).join("") }
 
 // The estimates that rules/ledger.tests adds up by hand.
@@ -42,13 +49,23 @@ pub const day_one = [100, 110, 95, 130, 90, 105, 120, 101, 135, 80, 112, 90]
 // Estimates for day 77 that gain the troll 128 coins, and miss by 11.
 pub const day_77 = [100, 125, 110, 120, 100, 105, 95, 105, 125, 120, 118, 85]
 
+// The true worths of market day 77's carts.
+pub const market_77 = [83, 68, 138, 130, 115, 122, 83, 138, 115, 122, 68, 130]
+
 // A player who pays the troll no heed, and is more generous in the afternoon.
 pub const drifting = [100, 100, 100, 100, 100, 100, 120, 120, 120, 120, 120, 120]
 
 // A day as the browser saves it, with "more" as each reply.
-pub fn saved_day(seed: u32, estimates: [Int], is_closed: Bool = true) -> Text {
+pub fn saved_day(
+  seed: u32,
+  estimates: [Int],
+  is_closed: Bool = true,
+  kind: Kind = :ordinary,
+) -> Text {
   answers = estimates.map(estimate => `{"guess":"more","estimate":` + "{estimate}}").join(",")
-  `{"seed":`
+  `{"kind":"`
+    + kind.name
+    + `","seed":`
     + "{seed}"
     + `,"glimpse":"look","answers":[`
     + answers

@@ -30,9 +30,9 @@ pub view Welcome() {
           "Glimpse {cart_count} carts and say what each is worth. The troll will shout a number from his wheel first. It means nothing. "
           <b>"Can you ignore it?"</b>
         </p>
-        if game.invitation is not none {
+        if game.invitation is some(invited) {
           <p class="invitation">
-            "Someone has sent you their day. You'll get the same carts and numbers."
+            "Someone has sent you their {if invited.kind is :market { "market day" } else { "day" }}. You'll get the same carts and numbers."
           </p>
         }
         <div class="row">

@@ -114,7 +114,12 @@ const poor = "So luck is a poor explanation."
 const possible = "That doesn't rule luck out."
 
 test "two days together can rule luck out" {
-  tab = open_saved([saved_day(77, day_77), saved_day(1, day_one)])
+  days = [saved_day(77, day_77), saved_day(1, day_one)]
+
+  // Before there were market days, a day was saved with no kind.
+  older = days.map(saved => saved.replace(`"kind":"ordinary",`, ""))
+  expect older.all(saved => saved.starts_with(`{"seed":`))
+  tab = open_saved(each(days, older))
   expect misses(tab) == ["16", "11"] and tab.has_text(css(".history"), "with a pull of 17%.")
   expect luck_check(tab) == check_of("12 pairs", "4 of the 4,096", poor)
 }

@@ -19,7 +19,7 @@ pub view Report(days: [Shift]) {
     <DayReport key={@shown} played={days[@shown]}/>
     <section class="next">
       <button class="primary" on.click={game.go_to_gate()}>"Work another day"</button>
-      <Share key={@shown} seed={days[@shown].seed} has_pair={record.has_pair(days[@shown])}/>
+      <Share key={@shown} id={days[@shown].id()} has_pair={record.has_pair(days[@shown])}/>
     </section>
     <History days={days} shown={@shown} on.pick={@shown = value}/>
   </article>
@@ -42,7 +42,7 @@ view DayReport(played: Shift) {
       }
     </section>
     <section class="workings">
-      <Order traffic={day.deal(:ordinary, played.seed)} appraised={played.answers.size}/>
+      <Order traffic={day.deal(played.kind, played.seed)} appraised={played.answers.size}/>
       <Chance pairs={@pairs}/>
     </section>
     <Anchoring/>

@@ -1,9 +1,10 @@
 import test_tabs { BrowserTab, css, open_tab, wait }
 
 import ../helpers {
-  appraise, day_77, day_one, goods_shown, lift_tarp, open_ledger, open_saved, progress, saved_day,
-  start_day,
+  appraise, close_early, day_77, day_one, goods_shown, lift_tarp, market_77, open_ledger,
+  open_saved, progress, saved_day, start_day, wait_for_question, write_down,
 }
+import ../rules/day { Kind }
 
 with test_tabs
 
@@ -89,7 +90,8 @@ test "with no completed pair there's no pull, and the secret is kept" {
 // It finds the buttons on the page, so one that's added later is pressed too. It types no estimate,
 // and so never completes a pair.
 test "until there's a pair, no button on any screen hints at the secret" {
-  tab = open_saved([saved_day(1, day_one[..each(0, 1, 6)], is_closed: false)])
+  kind = each(Kind.ordinary, Kind.market)
+  tab = open_saved([saved_day(1, day_one[..each(0, 1, 6)], is_closed: false, kind: kind)])
   var presses = Map<Text, Int>()
   for _ in 0..40 {
     wait(10s)
@@ -207,4 +209,57 @@ test "a copied link deals a friend the same carts, and none of your answers" {
   friend.click("Open the bridge")
   lift_tarp(friend)
   expect progress(friend) == "Cart 1 of 12" and goods_shown(friend) == [3, 7, 6]
+}
+
+fn worth_shown(tab: BrowserTab) -> Int {
+  goods = goods_shown(tab)
+  3 * goods[0] + 7 * goods[1] + 12 * goods[2]
+}
+
+test "a newcomer can work a market day from a link, and it keeps its secret" {
+  tab = open_tab("/?market=77")
+  expect tab.texts(css(".invitation"))
+    == ["Someone has sent you their market day. You'll get the same carts and numbers."]
+  expect not gives_secret_away(tab) and not tab.is_visible("Ordinary day")
+  tab.click("Open the bridge")
+  appraise(tab, market_77[..3])
+  tab.reload()
+  lift_tarp(tab)
+  expect progress(tab) == "Cart 4 of 12" and worth_shown(tab) == 130
+  tab.reload()
+  always(() => not gives_secret_away(tab), () => appraise(tab, market_77[3..6]))
+  close_early(tab)
+  expect headline(tab) == "The troll can't settle up yet." and totals(tab).is_empty()
+  tab.click("Copy a link for a friend")
+  expect tab.copied() == "https://page.test/?market=77" and not gives_secret_away(tab)
+
+  tab.visit("/?market=77")
+  expect headline(tab) == "The troll can't settle up yet."
+  tab.click("New day")
+  expect tab.count(css(".invitation")) == 0
+
+  tab.visit("/?day=77")
+  expect tab.has_text(css(".invitation"), "Someone has sent you their day.")
+  tab.click("Open the bridge")
+  for number in [44, 169, 174] {
+    wait_for_question(tab)
+    expect tab.texts(css(".shout")) == ["{number}!"]
+    tab.click("More")
+    write_down(tab, "100")
+  }
+}
+
+test "a market day has its own carts at the bridge, and in the ledger" {
+  tab = open_tab("/?market=77")
+  tab.click("Open the bridge")
+  for worth in market_77 {
+    lift_tarp(tab)
+    expect worth_shown(tab) == worth
+    wait(6s)
+    tab.click("More")
+    write_down(tab, "{worth}")
+  }
+
+  expect totals(tab) == ["656", "656", "656", "0%", "0"]
+  expect tab.texts(css(".order .number")).join(" ") == "163 169 26 37 148 44 58 174 52 142 31 156"
 }

@@ -2,6 +2,8 @@
 // that has shown a pair lets on that there's a trick.
 import browser
 
+import ../rules/day { DayId }
+
 // A test's browser never refuses to copy, so the clipboard is behind a port that a test can fake.
 pub port Copier {
   copy_text(text: Str) within forever -> copied | refused
@@ -17,7 +19,7 @@ pub BrowserCopier is Copier {
   }
 }
 
-pub view Share(seed: u32, has_pair: Bool) {
+pub view Share(id: DayId, has_pair: Bool) {
   // A browser may refuse to copy, and then the link is shown to be copied by hand.
   var refused_link: Text? = none
   var is_copied = false
@@ -25,7 +27,7 @@ pub view Share(seed: u32, has_pair: Bool) {
   action copy_link() {
     skip if running
 
-    link = "{window.location.origin}{window.location.pathname}?day={seed}"
+    link = "{window.location.origin}{window.location.pathname}?{id.kind.link_name}={id.seed}"
     @is_copied = (await Copier.copy_text(link)) is :copied
     @refused_link = if @is_copied { none } else { link }
   }

@@ -1,6 +1,9 @@
 import test_tabs { BrowserTab, css, wait }
 
-import ../helpers { appraise, day_one, open_ledger, start_day, wait_for_question, write_down }
+import ../helpers {
+  appraise, day_one, market_77, open_ledger, open_saved, saved_day, start_day, wait_for_question,
+  write_down,
+}
 
 with test_tabs
 
@@ -46,6 +49,21 @@ test "the twins look different until their goods are sorted" {
   for (good, count) in [("cheese", 3), ("goose", 7), ("barrel", 6)] {
     expect spots(tab, "low", good).size == count
     expect spots(tab, "low", good) == spots(tab, "high", good)
+  }
+}
+
+// The first load of market day 77 has 9 cheeses and 8 geese, and a shelf holds 7.
+test "sorting shows every good of a load that overflows a shelf" {
+  tab = open_saved([saved_day(77, market_77, kind: :market)])
+  tab.set_reduced_motion(true)
+  tab.click("Sort the goods")
+  wait(1s)
+  expect spots(tab, "low", "good").size == 17
+  expect spots(tab, "low", "good") == spots(tab, "high", "good")
+  goods = tab.bounding_boxes(css(".twins:first-child figure.low .good"))
+  for box in goods {
+    (x, y) = (box.x + box.width / 2.0, box.y + box.height / 2.0)
+    expect goods.count(it => it.x < x < it.x + it.width and it.y < y < it.y + it.height) == 1
   }
 }
 

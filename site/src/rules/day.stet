@@ -14,8 +14,16 @@ pub const fewest_between = 3
 // With a market's loads this far apart, no one figure is close to them all.
 const least_spread = 120
 
-pub type Kind = ordinary | market
+// A link names its day as `?day=77` or `?market=77`. If it has both, the earlier row wins.
+pub table Kind | link_name: Str {
+  ordinary     | "day"
+  market       | "market"
+}
+
 pub Kind is Json
+
+// Two days are the same only if both of these are.
+pub data DayId { kind: Kind, seed: u32 }
 
 // A cart's place in the day's order, counted from 0.
 pub type Turn = Int where 0 <= it < cart_count

@@ -1,7 +1,7 @@
 // Every day that a player has spent at the bridge, oldest first. This is what the browser saves.
 import json { Json }
 
-import ./day { Turn, cart_count }
+import ./day { DayId, Kind, Turn, cart_count }
 import ./shift { Answer, Glimpse, Shift }
 
 pub type Diary { pub readonly days: List<Shift> = [] }
@@ -15,14 +15,14 @@ pub type Diary { pub readonly days: List<Shift> = [] }
   // that are added, since a saved diary that does repeat one should still be read.
   claim every method {
     every added in old @days.size..@days.size {
-      every at in 0..added { @days[at].seed != @days[added].seed }
+      every at in 0..added { @days[at].id() != @days[added].id() }
     }
   }
 
 pub Diary is Json
 
 spec fn carries_on(earlier: Shift, later: Shift) -> Bool {
-  later.seed == earlier.seed
+  later.id() == earlier.id()
     and later.glimpse == earlier.glimpse
     and (every turn, answer in earlier.answers { later.answers.get(turn) == answer })
     and if earlier.is_over() { later.is_over() and later.answers == earlier.answers }
@@ -45,37 +45,38 @@ pub fn Diary.is_under_way(self) -> Bool {
   @days.last() is some(latest) and not latest.is_over()
 }
 
-pub fn Diary.has_played(self, seed: u32) -> Bool { @days.any(played => played.seed == seed) }
+pub fn Diary.has_played(self, id: DayId) -> Bool { @days.any(played => played.id() == id) }
 
-// The first seed, from this one on, that would begin a day.
-pub fn Diary.unplayed_seed(self, from: u32) -> u32 {
-  claim every played in @days { played.seed != result }
+// The first day of this kind, from this seed on, that could be begun.
+pub fn Diary.unplayed_day(self, kind: Kind, from: u32) -> DayId {
+  claim result.kind == kind
+  claim every played in @days { played.id() != result }
 
   var seed = from
-  while @has_played(seed) { seed = seed +% 1 }
+  while @has_played(DayId { kind, seed }) { seed = seed +% 1 }
 
-  seed
+  DayId { kind, seed }
 }
 
 // Nothing changes if another tab has meanwhile begun a day, or played this one.
-pub fn Diary.begin(edit self, seed: u32, glimpse: Glimpse) {
-  spec may_begin = every earlier in old @days { earlier.is_over() and earlier.seed != seed }
+pub fn Diary.begin(edit self, id: DayId, glimpse: Glimpse) {
+  spec may_begin = every earlier in old @days { earlier.is_over() and earlier.id() != id }
   claim if may_begin { @is_under_way() }
   claim every at, earlier in old @days { @days.get(at) == earlier }
   claim @days.size == old @days.size + if may_begin { 1 } else { 0 }
   claim if @days.get(old @days.size) is some(today) {
-    today.seed == seed and today.glimpse == glimpse and today.answers.is_empty()
+    today.id() == id and today.glimpse == glimpse and today.answers.is_empty()
   }
 
-  if not @is_under_way() and not @has_played(seed) { @days.push(Shift(seed, glimpse)) }
+  if not @is_under_way() and not @has_played(id) { @days.push(Shift(id, glimpse)) }
 }
 
 // An answer is recorded just when the cart that it names is at the bridge, on the day that it
 // names.
-pub fn Diary.answer(edit self, seed: u32, turn: Turn, answer: Answer) {
+pub fn Diary.answer(edit self, id: DayId, turn: Turn, answer: Answer) {
   claim @days.size == old @days.size
   claim every at, earlier in old @days {
-    if earlier.seed == seed and earlier.turn() == turn {
+    if earlier.id() == id and earlier.turn() == turn {
       @days[at].answers == earlier.answers + [answer]
         and @days[at].answers[turn] == answer
         and @days[at].is_over() == (turn == cart_count - 1)
@@ -84,15 +85,15 @@ pub fn Diary.answer(edit self, seed: u32, turn: Turn, answer: Answer) {
     }
   }
 
-  if @days.last()?.seed == seed { @days[@days.size - 1].answer(turn, answer) }
+  if @days.last()?.id() == id { @days[@days.size - 1].answer(turn, answer) }
 }
 
-pub fn Diary.close(edit self, seed: u32) {
+pub fn Diary.close(edit self, id: DayId) {
   claim @days.size == old @days.size
   claim every at, earlier in old @days { @days[at].answers == earlier.answers }
   claim every at, earlier in old @days {
-    if earlier.seed == seed { @days[at].is_over() } else { @days[at] == earlier }
+    if earlier.id() == id { @days[at].is_over() } else { @days[at] == earlier }
   }
 
-  if @days.last()?.seed == seed { @days[@days.size - 1].close() }
+  if @days.last()?.id() == id { @days[@days.size - 1].close() }
 }

@@ -99,7 +99,7 @@ fn entry_at(traffic: Day, answers: [Answer], turn: Turn) -> Entry? {
 }
 
 pub fn pairs_of(played: Shift) -> List<Twins> {
-  spec traffic = day.deal(:ordinary, played.seed)
+  spec traffic = day.deal(played.kind, played.seed)
   claim are_true_pairs(result, traffic, played.answers)
   claim has_each_pair_once(result, traffic, played.answers)
   claim audit.totals_match_the_carts(result, traffic, played.answers)
@@ -118,7 +118,7 @@ pub fn pairs_of(played: Shift) -> List<Twins> {
   // Wherever they stop, nobody who only drifts is told of a gain or a loss without a warning.
   claim if balance.only_drifts(played.answers) { total_gain(result) == 0 or are_uneven(result) }
 
-  pairs = completed_pairs(day.deal(:ordinary, played.seed), played.answers)
+  pairs = completed_pairs(day.deal(played.kind, played.seed), played.answers)
   prove if pairs.first() is some(twins) { is_paired(traffic, played.answers, twins.low.turn) }
   proof audit.columns_add_up(pairs, traffic, played.answers)
   proof balance.whole_day_is_even(traffic, played.answers)

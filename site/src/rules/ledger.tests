@@ -1,3 +1,4 @@
+import ./day { DayId, Kind }
 import ./shift { Estimate }
 
 fn answers_of(estimates: [Int]) -> List<Answer> {
@@ -60,11 +61,12 @@ test "growing more generous in the afternoon isn't taken for a pull" (seed: u32)
 
 // This model knows nothing of how a day is dealt. It matches the carts by their goods.
 test "the gain matches a plain model, wherever the day stops" (
+  kind: Kind,
   seed: u32,
   said: [Estimate; 12],
   stop: u8,
 ) {
-  traffic = day.deal(:ordinary, seed)
+  traffic = day.deal(kind, seed)
   count = Int(stop) % 13
   var expected = 0
   for one in 0..count {
@@ -81,15 +83,15 @@ test "the gain matches a plain model, wherever the day stops" (
 }
 
 test "a saved day's totals match a plain model, wherever it stops" (
-  seed: u32,
+  id: DayId,
   said: [Answer; 12],
   stop: u8,
 ) {
-  var played = Shift(seed, :look)
+  var played = Shift(id, :look)
   count = Int(stop) % 13
   for turn in 0..count { played.answer(turn, said[turn]) }
 
-  traffic = day.deal(:ordinary, seed)
+  traffic = day.deal(id.kind, id.seed)
   var after_high = 0, after_low = 0, gap = 0, worth = 0, distance = 0
   for one in 0..count {
     for other in 0..count {

@@ -1,7 +1,7 @@
 // A player's day at the bridge: which day was dealt, and what they've said so far.
 import json { Json }
 
-import ./day { Turn, cart_count }
+import ./day { DayId, Kind, Turn, cart_count }
 import ./load { Good, place_count }
 
 // The worth of a cart that's full of barrels. Anything over it is a slip of the finger.
@@ -27,6 +27,8 @@ pub table Glimpse | label: Str | seconds: Int {
 pub Glimpse is Json
 
 pub type Shift {
+  // Days that were saved before there were market days have no kind.
+  pub readonly kind: Kind = :ordinary,
   pub readonly seed: u32,
   pub readonly glimpse: Glimpse,
   pub readonly answers: List<Answer> = [],
@@ -36,7 +38,15 @@ pub type Shift {
 
 pub Shift is Json
 
-pub fn Shift.new(seed: u32, glimpse: Glimpse) -> Shift { Shift { seed, glimpse } }
+pub fn Shift.new(id: DayId, glimpse: Glimpse) -> Shift {
+  Shift { kind: id.kind, seed: id.seed, glimpse }
+}
+
+pub fn Shift.id(self) -> DayId {
+  claim result.kind == @kind and result.seed == @seed
+
+  DayId { kind: @kind, seed: @seed }
+}
 
 // The cart that's at the bridge, or none once the day is over.
 pub fn Shift.turn(self) -> Turn? {

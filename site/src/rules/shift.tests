@@ -1,7 +1,7 @@
 const hundred = Answer { guess: :more, estimate: 100 }
 
 test "a day is over after twelve answers" {
-  var shift = Shift(1, :look)
+  var shift = Shift(DayId { kind: :ordinary, seed: 1 }, :look)
   for turn in 0..12 {
     expect shift.turn() == turn
     shift.answer(turn, hundred)
@@ -11,7 +11,7 @@ test "a day is over after twelve answers" {
 }
 
 test "an answer counts only for the cart that's at the bridge" {
-  var shift = Shift(1, :look)
+  var shift = Shift(DayId { kind: :ordinary, seed: 1 }, :look)
   shift.answer(0, hundred)
   shift.answer(0, hundred)
   shift.answer(5, hundred)
