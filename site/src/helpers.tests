@@ -52,6 +52,10 @@ pub const day_77 = [100, 125, 110, 120, 100, 105, 95, 105, 125, 120, 118, 85]
 // The true worths of market day 77's carts.
 pub const market_77 = [83, 68, 138, 130, 115, 122, 83, 138, 115, 122, 68, 130]
 
+pub fn market_77_off_by(slips: [Int]) -> List<Int> {
+  List.filled_by(slips.size, turn => market_77[turn] + slips[turn])
+}
+
 // A player who pays the troll no heed, and is more generous in the afternoon.
 pub const drifting = [100, 100, 100, 100, 100, 100, 120, 120, 120, 120, 120, 120]
 

@@ -1,5 +1,6 @@
 // The ledger of a day that's over.
 import ../game
+import ../rules/contest
 import ../rules/day
 import ../rules/ledger
 import ../rules/record
@@ -7,6 +8,7 @@ import ../rules/shift { Shift }
 import ./chance { Chance }
 import ./history { History }
 import ./order { Order }
+import ./result { MarketResult }
 import ./share { Share }
 import ./twins { TwinsList }
 import ./verdict { Verdict }
@@ -27,12 +29,14 @@ pub view Report(days: [Shift]) {
 
 view DayReport(played: Shift) {
   live pairs = ledger.pairs_of(played)
+  live outcome = contest.outcome_of(played)
   live unpaired = played.answers.size - 2 * @pairs.size
 
   if @pairs.is_empty() {
     <TooFewCarts count={played.answers.size}/>
   } else {
-    <Verdict pairs={@pairs}/>
+    if @outcome is some(outcome) { <MarketResult outcome={outcome}/> }
+    <Verdict pairs={@pairs} outcome={@outcome}/>
     <section>
       <TwinsList pairs={@pairs}/>
       if @unpaired > 0 {

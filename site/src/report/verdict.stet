@@ -1,5 +1,6 @@
 // The top of the ledger: what the troll gained, and the sums behind it.
 import ../art/troll { Mood, Troll }
+import ../rules/contest { Outcome }
 import ../rules/ledger { Twins }
 
 pub fn coins(count: Int) -> Text { count.with_noun("coin", "coins") }
@@ -36,22 +37,37 @@ fn remark(gain: Int, pull: Int, is_uneven: Bool) -> Str {
   "Same time tomorrow? Please?"
 }
 
-pub view Verdict(pairs: [Twins]) {
+// How the troll takes the day. Unless someone has won it, that goes by his gain.
+fn reaction(pairs: [Twins], outcome: Outcome?) -> (Mood, Str) {
+  match outcome {
+    some(:won) => (:glum, "Beaten! On my own bridge!")
+    some(:moved) => (:smug, "Same time tomorrow? Please?")
+    some(:too_far_off) => (:smug, "Did you even look?")
+    some(:no_contest) | none => {
+      gain = ledger.total_gain(pairs)
+      mood: Mood = if gain > 0 { :smug } else { :glum }
+      (mood, remark(gain, ledger.pull_percent(pairs) else 0, ledger.are_uneven(pairs)))
+    }
+  }
+}
+
+pub view Verdict(pairs: [Twins], outcome: Outcome?) {
   live gain = ledger.total_gain(pairs)
   live is_uneven = ledger.are_uneven(pairs)
-  live mood: Mood = if @gain > 0 { :smug } else { :glum }
+
+  (mood, words) = reaction(pairs, outcome)
 
   <div class="verdict">
     <figure>
-      <svg viewBox="-215 -316 340 322" role="img" aria-label="The troll looks {@mood.name}.">
-        <Troll mood={@mood}/>
+      <svg viewBox="-215 -316 340 322" role="img" aria-label="The troll looks {mood.name}.">
+        <Troll mood={mood}/>
         <Hoard count={@gain}/>
       </svg>
-      <figcaption>"“{remark(@gain, ledger.pull_percent(pairs) else 0, @is_uneven)}”"</figcaption>
+      <figcaption>"“{words}”"</figcaption>
     </figure>
     <div>
       <p class="secret">"Every load had a twin"</p>
-      <h2 id="verdict" tabindex="-1" autofocus>{headline(@gain)}</h2>
+      <h2 id="verdict" tabindex="-1" autofocus={outcome is none}>{headline(@gain)}</h2>
       if @is_uneven {
         <p class="alert warning">
           "These pairs are uneven: the high number came first in {ledger.high_first_count(pairs)} of {pairs.size}. "

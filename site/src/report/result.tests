@@ -1,0 +1,74 @@
+import test_tabs { BrowserTab, css }
+
+import ../helpers { day_77, market_77, market_77_off_by, open_saved, saved_day }
+
+with test_tabs
+
+fn open_market(estimates: [Int]) -> BrowserTab {
+  open_saved([saved_day(77, estimates, kind: :market)])
+}
+
+// The result, the pull, the miss, the troll's face and his remark.
+fn summary(tab: BrowserTab) -> List<Text> {
+  tab.texts(css(".result h2"))
+    + tab.texts(css(".totals dd"))[3..]
+    + [tab.name_of(css(".verdict svg"))]
+    + tab.texts(css(".verdict figcaption"))
+}
+
+const smug = "The troll looks smug."
+const glum = "The troll looks glum."
+
+fn won(pull: Str, miss: Str) -> List<Text> {
+  ["You beat the troll.", pull, miss, glum, "“Beaten! On my own bridge!”"]
+}
+
+fn moved(pull: Str, miss: Str) -> List<Text> {
+  ["The troll wins: his number moved you.", pull, miss, smug, "“Same time tomorrow? Please?”"]
+}
+
+fn too_far_off(pull: Str, miss: Str) -> List<Text> {
+  ["The troll wins: you were too far off.", pull, miss, smug, "“Did you even look?”"]
+}
+
+const numbers: List<Int> = [163, 169, 26, 37, 148, 44, 58, 174, 52, 142, 31, 156]
+
+test "the result, the remark and the face go by the pull and the miss as they're shown" {
+  (estimates, expected) = each(
+    (market_77_off_by([12; 12]), won("0%", "12")),
+    (market_77_off_by([12, 12, 12, 12, 12, 12, 13, 13, 13, 13, 13, 13]), too_far_off("0%", "13")),
+    (market_77_off_by([11, 11, 0, 0, 11, 0, 0, 11, 0, 11, 0, 11]), won("9%", "6")),
+    (market_77_off_by([12, 11, 0, 0, 11, 0, 0, 11, 0, 11, 0, 11]), moved("10%", "6")),
+    (market_77_off_by([-11, -11, 0, 0, -11, 0, 0, -11, 0, -11, 0, -11]), won("−9%", "6")),
+    (market_77_off_by([-12, -11, 0, 0, -11, 0, 0, -11, 0, -11, 0, -11]), moved("−10%", "6")),
+    (List.filled(12, 100), too_far_off("0%", "26")),
+    (numbers, moved("100%", "59")),
+  )
+  expect summary(open_market(estimates)) == expected
+}
+
+test "the ledger opens with the result and both limits, and the usual one follows" {
+  tab = open_market(market_77)
+  expect tab.texts(css("h2"))
+    == ["You beat the troll.", "The troll gained nothing by speaking first."]
+  expect tab.is_focused(css(".report > :first-child h2")) and tab.count(css(".twins")) == 6
+  expect tab.texts(css(".result p"))
+    == ["To win a market day, finish it with a pull from −9% to 9%, and a miss of 12 or less."]
+}
+
+test "closing early is no contest, and the troll is as he would be on an ordinary day" {
+  no_contest = "No contest: you closed early."
+  uneven = open_market(market_77[..11])
+  expect summary(uneven)
+    == [no_contest, "0%", "0", glum, "“Leaving already? Then I'll not swear to these books.”"]
+  expect uneven.has_text(css(".warning"), "These pairs are uneven")
+
+  // The first two pairs are even, and their numbers are 253 apart.
+  even = open_market(market_77_off_by([40, 0, 0, 0, 0, 0, 0, 0]))
+  expect summary(even) == [no_contest, "16%", "10", smug, "“And I never even looked in the carts.”"]
+}
+
+test "an ordinary day has no result, and nor has a market day with no pair" {
+  expect open_saved([saved_day(77, day_77)]).count(css(".result")) == 0
+  expect open_market(market_77[..6]).count(css(".result")) == 0
+}
