@@ -119,7 +119,10 @@ button.primary {
 
 .report > section > .left-out { margin: 1rem 0 0; font-style: italic }
 
-.history > div { max-width: 40rem }
+.history > div { max-width: 46rem }
+
+/* A day's number is a name, and may have a note after it. */
+.history :is(th, td):first-child { text-align: start }
 
 .history :is(table, thead, tr, th, td), .history > div { --row-background: var(--paper); background: var(--paper) }
 

@@ -2,14 +2,16 @@
 import fields
 import extra/data_table
 
+import ../rules/contest
 import ../rules/ledger { Twins }
 import ../rules/luck
-import ../rules/record
+import ../rules/record { Score }
 import ../rules/shift { Shift }
 import ./verdict { coins, miss_text, pull_text, signed }
 
 data DayRow {
   number: Int,
+  market_note: Text?,
   glimpse: Int,
   pairs: Int,
   gain: Int,
@@ -20,9 +22,19 @@ data DayRow {
 
 DayRow is fields.Fields
 
+fn market_note(played: Shift) -> Text? {
+  if played.kind is :ordinary { return none }
+  match contest.outcome_of(played) {
+    some(:won) => "market, won"
+    some(:moved | :too_far_off) => "market, lost"
+    some(:no_contest) | none => "market"
+  }
+}
+
 fn row_of(at: Int, played: Shift, pairs: [Twins]) -> DayRow {
   DayRow {
     number: at + 1,
+    market_note: market_note(played),
     glimpse: played.glimpse.seconds,
     pairs: pairs.size,
     gain: ledger.total_gain(pairs),
@@ -35,14 +47,15 @@ fn row_of(at: Int, played: Shift, pairs: [Twins]) -> DayRow {
 pub view History(days: [Shift], shown: Int, on.pick: Int) {
   live pairs_by_day = days.map(played => ledger.pairs_of(played))
   live all_pairs = @pairs_by_day.flat_map(pairs => pairs)
+  live score = record.score_of(days)
   live rows = List.filled_by(days.size, at => row_of(at, days[at], @pairs_by_day[at]))
   live columns = [
-    data_table.column("number", "Day"),
-    data_table.column("glimpse", "Glimpse"),
-    data_table.column("pairs", "Pairs"),
-    data_table.column("gain", "Coins"),
-    data_table.column("pull", "Pull"),
-    data_table.column("miss", "Miss"),
+    data_table.column("number", "Day", width: 190),
+    data_table.column("glimpse", "Glimpse", width: 104),
+    data_table.column("pairs", "Pairs", width: 80),
+    data_table.column("gain", "Coins", width: 84),
+    data_table.column("pull", "Pull", width: 140),
+    data_table.column("miss", "Miss", width: 80),
   ]
   live table = data_table.table(
     @rows,
@@ -62,16 +75,20 @@ pub view History(days: [Shift], shown: Int, on.pick: Int) {
         "."
       </p>
       <RecentLuck pairs={record.recent_pairs(@pairs_by_day)}/>
+      if @score.finished > 0 { <MarketScore score={@score}/> }
       <data_table.Table table={@table} label="All your days" style.max-height="36rem">
         view cell(row, field) {
           match field {
-            "number" => <button
-              class="link"
-              aria-current={row.number == shown + 1}
-              on.click={on.pick(row.number - 1)}
-            >
-              "Day {row.number}"
-            </button>
+            "number" => {
+              <button
+                class="link"
+                aria-current={row.number == shown + 1}
+                on.click={on.pick(row.number - 1)}
+              >
+                "Day {row.number}"
+              </button>
+              if row.market_note is some(note) { <em>" {note}"</em> }
+            }
             "glimpse" => "{row.glimpse}s"
             "gain" => "{signed(row.gain)}"
             "pull" => {
@@ -84,7 +101,13 @@ pub view History(days: [Shift], shown: Int, on.pick: Int) {
         }
       </data_table.Table>
     </section>
+  } else if @score.finished > 0 {
+    <section><MarketScore score={@score}/></section>
   }
+}
+
+view MarketScore(score: Score) {
+  <p class="score">"Market days won: " <b>"{score.won} of {score.finished}"</b> "."</p>
 }
 
 view RecentLuck(pairs: [Twins]) {

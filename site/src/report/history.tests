@@ -1,5 +1,6 @@
 import test_tabs { BrowserTab, css }
 
+import ../rules/day
 import ../helpers { day_77, day_one, drifting, open_diary, open_ledger, open_saved, saved_day }
 
 with test_tabs
@@ -122,6 +123,7 @@ test "two days together can rule luck out" {
   tab = open_saved(each(days, older))
   expect misses(tab) == ["16", "11"] and tab.has_text(css(".history"), "with a pull of 17%.")
   expect luck_check(tab) == check_of("12 pairs", "4 of the 4,096", poor)
+  expect not tab.screen().lower_ascii().contains("market")
 }
 
 test "the check is over the latest five days that have a pair, and the pull is over them all" {
@@ -139,4 +141,64 @@ test "a day that was closed early is one of the five, if it has a pair" {
   expect luck_check(open_diary([short, []])) == check_of("1 pair", "1 of the 2", possible)
   expect luck_check(open_diary([day_one, short, short, short, short, short]))
     == check_of("5 pairs", "1 of the 32", poor)
+}
+
+fn market_day(seed: u32, stop: Int, off_by: Int = 0) -> Text {
+  traffic = day.deal(:market, seed)
+  saved_day(
+    seed,
+    List.filled_by(stop, turn => traffic.cart(turn).load.worth() + off_by),
+    kind: :market,
+  )
+}
+
+fn score(tab: BrowserTab) -> List<Text> { tab.texts(css(".score")) }
+
+test "a market day's row says how it went, and only the finished ones are counted" {
+  tab = open_saved([market_day(1, 12), market_day(2, 12, off_by: 13), market_day(3, 11)])
+  for _ in 0..2 {
+    expect tab.texts(css(".history td")).filter(cell => not cell.is_empty()) == [
+      "Day 3 market", "4s", "5", "0", "0% uneven", "0",
+      "Day 2 market, lost", "4s", "6", "0", "0%", "13",
+      "Day 1 market, won", "4s", "6", "0", "0%", "0",
+    ]
+    expect score(tab) == ["Market days won: 1 of 2."]
+    expect tab.is_visible("No contest: you closed early.")
+    tab.reload()
+  }
+
+  tab.click("Day 1")
+  expect tab.is_focused(css("h2", text: "You beat the troll."))
+}
+
+test "there's no count of market days until one is finished, even if it's the only day" {
+  expect score(open_saved([saved_day(1, day_one), market_day(1, 11), market_day(2, 6)])).is_empty()
+  tab = open_saved([market_day(1, 12, off_by: 13)])
+  expect score(tab) == ["Market days won: 0 of 1."] and tab.count(css(".history")) == 0
+}
+
+// The market day's gain is 704, and only one way of swapping its pairs pays that.
+test "a market day's pairs count toward the overall pull, and the check for luck" {
+  parrot = [163, 169, 26, 37, 148, 44, 58, 174, 52, 142, 31, 156]
+  tab = open_saved([saved_day(77, [100; 12]), saved_day(77, parrot, kind: :market)])
+  expect tab.is_visible("Over 12 completed pairs, the troll is 704 coins up, with a pull of 50%.")
+  expect luck_check(tab) == check_of("12 pairs", "64 of the 4,096", poor)
+  expect tab.texts(css(".history em")) == ["market, lost"]
+}
+
+test "the table fits a window of any width, as rows or as cards" {
+  tab = open_saved([
+    market_day(1, 12, off_by: 112),
+    saved_day(77, drifting[..8]),
+    market_day(3, 11),
+  ])
+  for width in [320, 390, 641, 767, 768, 844, 1280] {
+    tab.resize(width, 800)
+    expect not tab.overflows_horizontally(css("html"))
+    expect not tab.overflows_horizontally(css(".history > div:has(table)"))
+    expect not tab.overflows_horizontally(css(".totals"))
+    for cell in ["Day 1 market, lost", "−16% uneven"] {
+      expect not tab.overflows_horizontally(css(".history td", text: cell))
+    }
+  }
 }

@@ -1,4 +1,6 @@
 // What several days add up to.
+import ./contest
+import ./day { cart_count }
 import ./ledger { Twins }
 import ./shift { Shift }
 
@@ -10,4 +12,16 @@ pub fn has_pair(played: Shift) -> Bool { not ledger.pairs_of(played).is_empty() 
 pub fn recent_pairs(by_day: [List<Twins>]) -> List<Twins> {
   paired = by_day.filter(pairs => not pairs.is_empty())
   paired[max(0, paired.size - recent_day_count)..].flat_map(pairs => pairs)
+}
+
+pub data Score { won: Int, finished: Int }
+
+// A market day that's closed early is neither won nor lost.
+pub fn score_of(days: [Shift]) -> Score {
+  claim result.finished == days.count(played => played.kind is :market and played.answers.size == 12)
+  claim result.won == days.count(played => contest.outcome_of(played) == some(:won))
+  claim result.won <= result.finished
+
+  finished = days.filter(played => played.kind is :market and played.answers.size == cart_count)
+  Score { won: finished.count(played => contest.outcome_of(played) == some(:won)), finished: finished.size }
 }
