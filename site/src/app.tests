@@ -62,7 +62,7 @@ test "a twin gets the same glimpse after a reload, and the next day offers it ag
   tab.click("Close early")
   tab.click("Close the bridge")
   tab.click("New day")
-  expect tab.texts(css("[aria-pressed=true]")) == ["A glance 2s"]
+  expect tab.texts(css("[aria-pressed=true]")) == ["Ordinary day", "A glance 2s"]
 }
 
 test "a reload keeps the answers, and starts the present cart again" {

@@ -60,6 +60,7 @@ pub view Crossing(
 
   <div class="booth outdoors">
     <Scene
+      kind={traffic.kind}
       turn={turn}
       cart={traffic.cart(turn)}
       last_cart={if turn > 0 { traffic.cart(turn - 1) } else { none }}

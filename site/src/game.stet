@@ -5,6 +5,7 @@ import widgets/dialog
 
 import ./rules/day { DayId, Kind, Turn }
 import ./rules/diary { Diary }
+import ./rules/record
 import ./rules/shift { Answer, Glimpse, Shift }
 
 live saved = storage.slot("diary", Diary(), from_text: diary.from_text)
@@ -30,6 +31,9 @@ fn linked_day() -> DayId? {
   none
 }
 
+// Market day is a rematch, for someone who has seen the trick. A link names its own kind.
+pub live has_choice_of_day = @invitation is none and @days.any(played => record.has_pair(played))
+
 // Whether the player has asked for the first screen, by a button or a link.
 var wants_gate = @invitation is not none
 
@@ -52,8 +56,9 @@ pub fn go_to_gate() { @wants_gate = true }
 
 pub fn go_to_ledger() { @wants_gate = false }
 
-pub fn begin(glimpse: Glimpse) {
-  id = @invitation else @saved.value.unplayed_day(:ordinary, u32(Random.below(1_000_000)))
+// An invitation's day comes before the kind that's asked for.
+pub fn begin(kind: Kind, glimpse: Glimpse) {
+  id = @invitation else @saved.value.unplayed_day(kind, u32(Random.below(1_000_000)))
   @saved.change(diary => diary.begin(id, glimpse))
 
   // If another tab turns out to have played that day, its ledger is what's left to see.

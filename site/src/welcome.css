@@ -9,6 +9,10 @@ p { max-width: none; margin: 0; font-size: 1.1rem; line-height: 1.4 }
 
 .invitation { color: var(--primary-text); font-size: 1rem; font-style: italic }
 
+.market-rules { font-size: 1rem }
+
+.kinds .market-rules { flex: 1 1 14rem }
+
 @media (max-width: 640px), (max-height: 560px) {
   .briefing { padding: 1rem }
   p { font-size: 1rem }
@@ -18,5 +22,6 @@ p { max-width: none; margin: 0; font-size: 1.1rem; line-height: 1.4 }
 
 @media (min-width: 641px) and (max-height: 560px) {
   .briefing { gap: 0.4rem; padding-block: 0.5rem }
-  p, .invitation { font-size: 0.9rem; line-height: 1.25 }
+  .row { gap: 0.2rem }
+  p, .invitation, .market-rules { font-size: 0.9rem; line-height: 1.25 }
 }

@@ -2,15 +2,22 @@
 import ./art/scene { Scene }
 import ./game
 import ./prices { PriceBoard }
-import ./rules/day { Cart, cart_count }
+import ./rules/day { Cart, Kind, cart_count }
 import ./rules/load
 import ./rules/shift { Glimpse }
 
 pub view Welcome() {
   var glimpse = game.days.last()?.glimpse else Glimpse.look
+  var chosen = game.days.last()?.kind else Kind.ordinary
+  live kind = if game.has_choice_of_day {
+    @chosen
+  } else {
+    game.invitation?.kind else Kind.ordinary
+  }
 
   <div class="booth outdoors">
     <Scene
+      kind={@kind}
       turn={0}
       cart={Cart { load: load.sample(), number: 0 }}
       last_cart={none}
@@ -35,6 +42,20 @@ pub view Welcome() {
             "Someone has sent you their {if invited.kind is :market { "market day" } else { "day" }}. You'll get the same carts and numbers."
           </p>
         }
+        if game.has_choice_of_day {
+          <div class="row kinds">
+            <div class="segmented" role="group" aria-label="Kind of day">
+              for choice in Kind.all {
+                <button aria-pressed={choice == @chosen} on.click={@chosen = choice}>
+                  {choice.label}
+                </button>
+              }
+            </div>
+            <MarketRules/>
+          </div>
+        } else if @kind is :market {
+          <MarketRules/>
+        }
         <div class="row">
           <span id="glimpse" class="muted">"Time to look"</span>
           <div class="segmented" role="group" aria-labelledby="glimpse">
@@ -47,7 +68,7 @@ pub view Welcome() {
           <button
             class="primary end"
             autofocus={not game.days.is_empty()}
-            on.click={game.begin(@glimpse)}
+            on.click={game.begin(@kind, @glimpse)}
           >
             "Open the bridge"
           </button>
@@ -55,4 +76,11 @@ pub view Welcome() {
       </div>
     </div>
   </div>
+}
+
+// It has no figures, since any would be a second opening number.
+view MarketRules() {
+  <p class="market-rules">
+    "On market day the loads vary more, and you win by being close and unmoved."
+  </p>
 }

@@ -1,9 +1,9 @@
 // The whole picture: a cart at the bridge, and the troll at his wheel.
-import ../rules/day { Cart, Turn }
+import ../rules/day { Cart, Kind, Turn }
 import ../rules/load { Load }
 import ../rules/stage { Stage }
 import ../rules/wheel
-import ./scenery { Bridge, Valley }
+import ./scenery { Bridge, Bunting, Valley }
 import ./spinner { Spinner }
 import ./troll { Troll }
 import ./wagon { Donkey, Wagon }
@@ -11,10 +11,19 @@ import ./wagon { Donkey, Wagon }
 // The element that holds the goods of the cart at the bridge.
 pub const shelves_id: HtmlName = "shelves"
 
-pub view Scene(turn: Turn, cart: Cart, last_cart: Cart?, stage: Stage, greeting: Str? = none) {
+pub view Scene(
+  kind: Kind,
+  turn: Turn,
+  cart: Cart,
+  last_cart: Cart?,
+  stage: Stage,
+  greeting: Str? = none,
+) {
   live shout: Text? = if stage.is_shouted() { "{cart.number}!" } else { greeting }
   live label = if stage is :glimpsing {
     describe(cart.load)
+  } else if kind is :market {
+    "A covered cart waits by the troll and his wheel, under the market's bunting."
   } else {
     "A covered cart waits by the troll and his wheel."
   }
@@ -33,6 +42,7 @@ pub view Scene(turn: Turn, cart: Cart, last_cart: Cart?, stage: Stage, greeting:
     >
       <Valley/>
       <Bridge/>
+      if kind is :market { <Bunting/> }
       if stage is :arriving and last_cart is some(leaving) {
         <g class="traffic rolling leaving">
           <Wagon turn={turn - 1} load={leaving.load} is_open={false}/>

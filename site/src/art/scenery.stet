@@ -74,3 +74,32 @@ pub view Bridge() {
   <rect fill="#5f574d" y="418" width="1000" height="12"/>
   <rect fill="#c2b6a0" y="416" width="1000" height="10"/>
 }
+
+// Flags for market day, overhead and along the bridge's side. They stay clear of a cart's shelves.
+pub view Bunting() {
+  <g class="bunting" stroke="#2b1c14" stroke-width="1.5" stroke-linejoin="round">
+    for swag in 0..4 {
+      <Swag x={swag * 250} y={2} sag={26}/>
+      <Swag x={swag * 250} y={421} sag={14}/>
+    }
+  </g>
+}
+
+const flag_colors: List<Literal> = ["#b8432f", "#f6c13d", "#21688a", "#fffaf0"]
+
+// A rope that's 250 wide, with eight flags.
+view Swag(x: Int, y: Int, sag: Int) {
+  <g transform="translate({x} {y})">
+    <path fill="none" d="M 0 0 Q 125 {2 * sag} 250 0"/>
+    for flag in 0..8 {
+      left = 8 + flag * 30
+      <path
+        fill={flag_colors[flag % flag_colors.size]}
+        d="M {left} {droop(left, sag)} L {left + 24} {droop(left + 24, sag)} L {left + 12} {droop(left + 12, sag) + 28} Z"
+      />
+    }
+  </g>
+}
+
+// How far the rope hangs at this point along it.
+fn droop(along: Int, sag: Int) -> Int { sag * along * (250 - along) / (125 * 125) }

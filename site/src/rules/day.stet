@@ -15,9 +15,9 @@ pub const fewest_between = 3
 const least_spread = 120
 
 // A link names its day as `?day=77` or `?market=77`. If it has both, the earlier row wins.
-pub table Kind | link_name: Str {
-  ordinary     | "day"
-  market       | "market"
+pub table Kind | label: Str     | link_name: Str {
+  ordinary     | "Ordinary day" | "day"
+  market       | "Market day"   | "market"
 }
 
 pub Kind is Json

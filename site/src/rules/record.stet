@@ -18,10 +18,14 @@ pub data Score { won: Int, finished: Int }
 
 // A market day that's closed early is neither won nor lost.
 pub fn score_of(days: [Shift]) -> Score {
-  claim result.finished == days.count(played => played.kind is :market and played.answers.size == 12)
+  claim result.finished
+    == days.count(played => played.kind is :market and played.answers.size == 12)
   claim result.won == days.count(played => contest.outcome_of(played) == some(:won))
   claim result.won <= result.finished
 
   finished = days.filter(played => played.kind is :market and played.answers.size == cart_count)
-  Score { won: finished.count(played => contest.outcome_of(played) == some(:won)), finished: finished.size }
+  Score {
+    won: finished.count(played => contest.outcome_of(played) == some(:won)),
+    finished: finished.size,
+  }
 }
