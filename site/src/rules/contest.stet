@@ -1,7 +1,8 @@
 // Who wins a market day.
-import ./day { cart_count }
+import ./audit
+import ./day { Day, Turn, cart_count }
 import ./ledger { Twins }
-import ./shift { Shift }
+import ./shift { Answer, Shift }
 
 pub const greatest_pull = 9
 pub const greatest_miss = 12
@@ -19,10 +20,62 @@ pub fn outcome_of(played: Shift) -> Outcome? {
   claim (result == some(:moved)) == (is_finished and not is_unmoved)
   claim (result == some(:too_far_off)) == (is_finished and is_unmoved and not is_close)
 
+  // Nobody wins without looking at the carts.
+  spec traffic = day.deal(played.kind, played.seed)
+  claim if never_looks(traffic, played.answers) { result != some(:won) }
+
   if played.kind is :ordinary { return none }
   pairs = ledger.pairs_of(played)
   (pull, miss) = (try ledger.pull_percent(pairs), try ledger.miss(pairs))
   if played.answers.size < cart_count { return :no_contest }
+  proof not_looking_misses(pairs, traffic, played.answers)
   if pull.abs() > greatest_pull { return :moved }
   if miss > greatest_miss { :too_far_off } else { :won }
+}
+
+// The player gave one figure after every high number, and one after every low one. They may be the
+// same figure.
+spec fn never_looks(traffic: Day, answers: [Answer]) -> Bool {
+  every one: Turn {
+    every other: Turn {
+      if max(one, other) < answers.size
+          and traffic.cart(one).is_high() == traffic.cart(other).is_high() {
+        answers[one].estimate == answers[other].estimate
+      }
+    }
+  }
+}
+
+proof fn not_looking_misses(pairs: [Twins], traffic: Day, answers: [Answer]) {
+  require traffic.kind is :market, ledger.has_every_load(pairs, traffic)
+  require ledger.are_true_pairs(pairs, traffic, answers)
+  claim pairs.size == 6
+  claim if never_looks(traffic, answers) { pairs.sum(twins => audit.distance_of(twins)) >= 12 * 20 }
+
+  if never_looks(traffic, answers) {
+    spec worths = pairs.map(twins => twins.worth())
+    spec after_low = pairs[0].low.answer.estimate
+    spec after_high = pairs[0].high.answer.estimate
+    distances_split(pairs, after_low, after_high)
+    no_figure_is_close(worths, after_low)
+    no_figure_is_close(worths, after_high)
+  }
+}
+
+proof fn distances_split(pairs: [Twins], after_low: Int, after_high: Int) {
+  require every twins in pairs {
+    twins.low.answer.estimate == after_low and twins.high.answer.estimate == after_high
+  }
+
+  spec worths = pairs.map(twins => twins.worth())
+  claim pairs.sum(twins => audit.distance_of(twins))
+    == worths.sum(worth => (after_low - worth).abs())
+      + worths.sum(worth => (after_high - worth).abs())
+}
+
+proof fn no_figure_is_close(worths: [Int], figure: Int) {
+  require day.is_spread_out(worths)
+  claim worths.sum(worth => (figure - worth).abs()) >= 120
+
+  prove worths.sorted().sum(worth => (figure - worth).abs()) >= 120
 }

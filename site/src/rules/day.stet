@@ -130,19 +130,30 @@ pub fn deal(kind: Kind, seed: u32) -> Day {
 
 // Picks until the loads are far enough apart in worth, which about one try in six manages.
 fn pick_market_loads(edit rng: Rng) -> List<Load> {
+  claim result.size == pair_count and result.all_distinct(load => load.mix())
+  claim every load in result { load.suits_market_day() }
+  claim is_spread_out(result.map(load => load.worth()))
+
   stock = market_loads()
   loop {
     loads = rng.sample(stock, pair_count)
     worths = loads.map(load => load.worth()).sorted()
-    if worths[3..].sum() - worths[..3].sum() >= least_spread { return loads }
+    if worths[3..6].sum() - worths[0..3].sum() >= least_spread { return loads }
   }
 }
 
 fn deal_pairs(loads: [Load], edit rng: Rng) -> List<Pair> {
-  proved require loads.size == pair_count and loads.all_distinct(load => load.mix())
+  require loads.size == pair_count
+  proved require loads.all_distinct(load => load.mix())
   claim result.size == pair_count
   claim result.all_distinct(pair => pair.first.load.mix())
   claim 2 * result.count(pair => pair.first.is_high()) == pair_count
+  claim every pair in result {
+    any load in loads { pair.first.load.mix() == load.mix() }
+  }
+
+  claim result.map(pair => pair.first.load.worth()).sorted()
+    == loads.map(load => load.worth()).sorted()
 
   lows = shuffled(wheel.low_numbers, edit rng)
   highs = shuffled(wheel.high_numbers, edit rng)
@@ -154,6 +165,7 @@ fn deal_pairs(loads: [Load], edit rng: Rng) -> List<Pair> {
     pairs.push(deal_pair(loads[at], lows[at], highs[at], at % 2 == 0, edit rng))
   }
 
+  prove pairs.map(pair => pair.first.load.worth()) == loads.map(load => load.worth())
   rng.shuffle(edit pairs)
   pairs
 }

@@ -60,11 +60,16 @@ pub spec fn has_each_pair_once(pairs: [Twins], traffic: Day, answers: [Answer]) 
   }
 }
 
+pub spec fn has_every_load(pairs: [Twins], traffic: Day) -> Bool {
+  pairs.map(twins => twins.worth()) == traffic.pairs.map(pair => pair.first.load.worth())
+}
+
 pub fn completed_pairs(traffic: Day, answers: [Answer]) -> List<Twins> {
   claim are_true_pairs(result, traffic, answers)
   claim has_each_pair_once(result, traffic, answers)
   claim result.size == balance.completed(traffic, answers)
   claim high_first_count(result) == balance.high_first(traffic, answers)
+  claim if answers.size == cart_count { has_every_load(result, traffic) }
 
   var found = List<Twins>()
   for turn in 0..pair_count {
@@ -77,6 +82,11 @@ pub fn completed_pairs(traffic: Day, answers: [Answer]) -> List<Twins> {
       == range_list(0, turn).count(other => balance.opens_pair(traffic, answers, other))
     invariant high_first_count(found)
       == range_list(0, turn).count(other => balance.opens_high(traffic, answers, other))
+
+    invariant if answers.size == cart_count {
+      found.size == turn
+        and every at, twins in found { twins.worth() == traffic.pairs[at].first.load.worth() }
+    }
 
     proof balance.morning_cart_opens(traffic, answers, turn)
     if pair_at(traffic, answers, turn) is some(twins) { found.push(twins) }
@@ -103,6 +113,7 @@ pub fn pairs_of(played: Shift) -> List<Twins> {
   claim are_true_pairs(result, traffic, played.answers)
   claim has_each_pair_once(result, traffic, played.answers)
   claim audit.totals_match_the_carts(result, traffic, played.answers)
+  claim if played.answers.size == cart_count { has_every_load(result, traffic) }
 
   // There's a pair to show, and so a pull, just when some cart and its twin were both appraised.
   claim result.is_empty() == every turn: Turn { not is_paired(traffic, played.answers, turn) }

@@ -114,6 +114,26 @@ pub proof fn sorting_shows_every_good(load: Load, at: Int, other: Int) {
   claim if load.places[at] is not none and load.places[other] is not none {
     load.sorted_place(at) != load.sorted_place(other)
   }
+
+  kinds_share_the_places(load.places)
+  if load.places[at] is some(good) {
+    count_grows(load.places, good, at, other)
+    count_grows(load.places, good, at, place_count)
+  }
+
+  if load.places[other] is some(good) { count_grows(load.places, good, other, place_count) }
+}
+
+proof fn kinds_share_the_places(places: [Good?]) {
+  claim count_of(places, :cheese) + count_of(places, :goose) + count_of(places, :barrel)
+    <= places.size
+}
+
+proof fn count_grows(places: [Good?], good: Good, at: Int, end: Int) {
+  require 0 <= at < end <= places.size, places[at] == good
+  claim count_of(places[..at], good) < count_of(places[..end], good)
+
+  if end > at + 1 { count_grows(places, good, at, end - 1) }
 }
 
 // A load with a shelf for each kind of good, or none if no ordinary day's cart would carry it.
