@@ -77,7 +77,7 @@ pub fn saved_day(
     + "{is_closed}}"
 }
 
-pub fn saved_diary(days: [Text]) -> Text { `{"days":[` + days.join(",") + "]}" }
+pub fn saved_diary(days: [Text]) -> Text { `{"days":[` + days.join(",") + `],"removed":[]}` }
 
 pub fn open_saved(days: [Text]) -> BrowserTab {
   tab = open_tab("/")

@@ -24,6 +24,7 @@ pub Kind is Json
 
 // Two days are the same only if both of these are.
 pub data DayId { kind: Kind, seed: u32 }
+pub DayId is Json
 
 // A cart's place in the day's order, counted from 0.
 pub type Turn = Int where 0 <= it < cart_count

@@ -4,18 +4,31 @@ import json { Json }
 import ./day { DayId, Kind, Turn, cart_count }
 import ./shift { Answer, Glimpse, Shift }
 
-pub type Diary { pub readonly days: List<Shift> = [] }
+pub type Diary {
+  pub readonly days: List<Shift> = [],
+  // All that's kept of a removed day is which one it was, so that it isn't dealt again.
+  removed: List<DayId> = [],
+}
   // Only the latest day can be under way.
   claim every at in 0..@days.size - 1 { @days[at].is_over() }
-  // Whatever is done to a diary, no day is lost, swapped or reopened, and no answer is taken back.
-  claim every method {
+  // Whatever else is done to a diary, no day is lost, swapped or reopened, and no answer is taken
+  // back.
+  claim every method except [remove] {
     every at, earlier in old @days { at < @days.size and carries_on(earlier, @days[at]) }
   }
-  // Nobody is dealt a day that they've already had, so no pair counts twice. This is about the days
-  // that are added, since a saved diary that does repeat one should still be read.
+  // Nobody is dealt a day that they've already had, so no pair counts twice, and a removed day
+  // never comes back. This is about the days that are added, since a saved diary that does repeat
+  // one should still be read.
   claim every method {
     every added in old @days.size..@days.size {
-      every at in 0..added { @days[at].id() != @days[added].id() }
+      not (old @removed).has(@days[added].id())
+        and every at in 0..added { @days[at].id() != @days[added].id() }
+    }
+  }
+  // No day is forgotten, even by removing it.
+  claim every method {
+    every id: DayId {
+      if (old self).has_played(id) { @has_played(id) }
     }
   }
 
@@ -29,7 +42,7 @@ spec fn carries_on(earlier: Shift, later: Shift) -> Bool {
 }
 
 pub fn Diary.new() -> Diary {
-  claim result.days.is_empty()
+  claim result.days.is_empty() and result.removed.is_empty()
 
   Diary {}
 }
@@ -45,12 +58,17 @@ pub fn Diary.is_under_way(self) -> Bool {
   @days.last() is some(latest) and not latest.is_over()
 }
 
-pub fn Diary.has_played(self, id: DayId) -> Bool { @days.any(played => played.id() == id) }
+pub fn Diary.has_played(self, id: DayId) -> Bool {
+  claim result == (@removed.has(id) or any played in @days { played.id() == id })
+
+  @removed.has(id) or @days.any(played => played.id() == id)
+}
 
 // The first day of this kind, from this seed on, that could be begun.
 pub fn Diary.unplayed_day(self, kind: Kind, from: u32) -> DayId {
   claim result.kind == kind
   claim every played in @days { played.id() != result }
+  claim not @removed.has(result)
 
   var seed = from
   while @has_played(DayId { kind, seed }) { seed = seed +% 1 }
@@ -60,7 +78,8 @@ pub fn Diary.unplayed_day(self, kind: Kind, from: u32) -> DayId {
 
 // Nothing changes if another tab has meanwhile begun a day, or played this one.
 pub fn Diary.begin(edit self, id: DayId, glimpse: Glimpse) {
-  spec may_begin = every earlier in old @days { earlier.is_over() and earlier.id() != id }
+  spec may_begin = not (old @removed).has(id)
+    and every earlier in old @days { earlier.is_over() and earlier.id() != id }
   claim if may_begin { @is_under_way() }
   claim every at, earlier in old @days { @days.get(at) == earlier }
   claim @days.size == old @days.size + if may_begin { 1 } else { 0 }
@@ -96,4 +115,29 @@ pub fn Diary.close(edit self, id: DayId) {
   }
 
   if @days.last()?.id() == id { @days[@days.size - 1].close() }
+}
+
+// One day of a diary, as the player saw it. Its number won't do, since another tab may remove an
+// earlier day. Nor will its id, since an old diary may repeat one, even with the same answers.
+pub data Entry { played: Shift, copies_before: Int, copies_after: Int }
+
+pub fn entry_at(days: [Shift], at: Int) -> Entry {
+  require 0 <= at < days.size
+
+  played = days[at]
+  Entry {
+    played,
+    copies_before: days[..at].count(other => other == played),
+    copies_after: days[at + 1..].count(other => other == played),
+  }
+}
+
+// Nothing changes if another tab has meanwhile removed that day.
+pub fn Diary.remove(edit self, entry: Entry) {
+  for at in 0..@days.size {
+    if @days[at] == entry.played and entry.played.is_over() and entry_at(@days, at) == entry {
+      @removed.push(@days.remove(at).id())
+      return
+    }
+  }
 }

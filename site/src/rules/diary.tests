@@ -56,21 +56,84 @@ test "a market day isn't the ordinary day of its number, and each is played once
   expect diary.days.map(played => played.id()) == [ordinary(77), market(77)]
 }
 
+fn seeds(diary: Diary) -> List<u32> { diary.days.map(played => played.seed) }
+
+fn closed_days(seeds: [u32]) -> Diary {
+  Diary {
+    days: seeds.map(seed => {
+      var played = Shift(ordinary(seed), :look)
+      played.close()
+      played
+    }),
+  }
+}
+
+test "a day is removed wherever it has moved to, and only once" {
+  var diary = closed_days([1, 2, 3, 4])
+  (first, third) = (entry_at(diary.days, 0), entry_at(diary.days, 2))
+  diary.remove(first)
+  expect seeds(diary) == [2, 3, 4]
+  diary.remove(first)
+  diary.remove(third)
+  expect seeds(diary) == [2, 4]
+}
+
+test "of a day that an old diary repeats, only the copy that was asked about goes" {
+  (at, left) = each((0, [2, 1, 3, 1]), (2, [1, 2, 3, 1]), (4, [1, 2, 1, 3]))
+  var diary = closed_days([1, 2, 1, 3, 1])
+  entry = entry_at(diary.days, at)
+  for _ in 0..2 {
+    diary.remove(entry)
+    expect seeds(diary).map(seed => Int(seed)) == left
+  }
+}
+
+test "a day that's under way can't be removed, and goes on when another is" {
+  var diary = closed_days([1])
+  diary.begin(ordinary(2), :look)
+  diary.remove(entry_at(diary.days, 1))
+  diary.remove(entry_at(diary.days, 0))
+  diary.answer(ordinary(2), 0, hundred)
+  expect diary.is_under_way() and diary.days.map(played => played.answers) == [[hundred]]
+}
+
+test "a removed day isn't dealt again, even once the diary has been saved and read" {
+  var before = closed_days([1])
+  before.remove(entry_at(before.days, 0))
+  var diary = from_text(json.encode(before)) else panic("it can't be read")
+  diary.begin(ordinary(1), :look)
+  expect diary.days.is_empty() and diary.unplayed_day(:ordinary, 1) == ordinary(2)
+  diary.begin(market(1), :look)
+  expect diary.is_under_way()
+}
+
+test "a diary that was saved before days could be removed is read" {
+  older = `{"days":[{"seed":1,"glimpse":"look","answers":[],"is_closed":true}]}`
+  expect from_text(older) == closed_days([1])
+}
+
 // With three seeds of each kind, steps often name the same day, or ask for one that's been played.
 type Few = DayId where it.seed < 3
 
 // A run of answers for one cart after another, so that some days reach their end.
-type Step = begin(Few, Glimpse) | answer(Few, from: Turn, to: Turn, Answer) | close(Few)
+type Step =
+  | begin(Few, Glimpse)
+  | answer(Few, from: Turn, to: Turn, Answer)
+  | close(Few)
+  | ask_to_remove(Few)
+  | say_yes(Few)
 
 data Page { id: DayId, glimpse: Glimpse, answers: List<Answer> = [] }
 
 test "whatever several tabs send, the diary agrees with a plain model" (steps: List<Step>) {
   var diary = Diary(), pages = List<Page>(), open_id: DayId? = none
+  var had = Set<DayId>(), questions = Map<DayId, Entry>()
   for step in steps {
     match step {
       :begin(id, glimpse) => {
         diary.begin(id, glimpse)
-        if open_id is none and pages.all(page => page.id != id) {
+        if open_id is none and not had.has(id) {
+          had.add(id)
           pages.push(Page { id, glimpse })
           open_id = id
         }
@@ -86,11 +149,19 @@ test "whatever several tabs send, the diary agrees with a plain model" (steps: L
         diary.close(id)
         if open_id == id { open_id = none }
       }
+      :ask_to_remove(id) => if open_id != id
+          and pages.find_where(page => page.id == id) is some(at) {
+        questions[id] = entry_at(diary.days, at)
+      }
+      :say_yes(id) => if questions.get(id) is some(entry) {
+        diary.remove(entry)
+        pages.retain(page => page.id != id)
+      }
     }
 
     expect diary.days.map(it => Page { id: it.id(), glimpse: it.glimpse, answers: it.answers })
       == pages
     expect diary.is_under_way() == (open_id is not none)
-    expect diary.has_played(market(1)) == pages.any(page => page.id == market(1))
+    expect diary.has_played(market(1)) == had.has(market(1))
   }
 }
