@@ -5,6 +5,7 @@ import ./game
 import ./report/report { Report }
 import ./report/share { BrowserCopier, Copier }
 import ./rules/day { Turn, cart_count }
+import ./rules/diary { Diary }
 import ./rules/shift { Shift }
 import ./welcome { Welcome }
 
@@ -13,8 +14,13 @@ with Copier = BrowserCopier {}
 // A day can't be reopened, so nothing on the page closes one unless the player has said yes.
 claim before Shift.close { dialog.confirm returned true }
 
-// The diary's claims only cover its methods, so nothing saves but the three steps that call them.
-claim never uses Storage.set except [game.begin, game.answer, game.close_early]
+// Nor can a day be brought back, so removing one takes a yes too, to the question that's about
+// that.
+claim before Diary.remove { last dialog.confirm returned true }
+claim never uses Diary.remove except [game.ask_to_remove]
+
+// The diary's claims only cover its methods, so nothing saves but the four steps that call them.
+claim never uses Storage.set except [game.begin, game.answer, game.close_early, game.ask_to_remove]
 
 view Page() {
   <main class="light">
@@ -43,7 +49,8 @@ view Page() {
       }
       :ledger => {
         <Bar><button class="small" on.click={game.go_to_gate()}>"New day"</button></Bar>
-        <Report key={game.days.size} days={game.days}/>
+        // A tab that slept may hear at once of a day that's gone and one that's new.
+        <Report key={(game.days.size, game.days.last()?.id())} days={game.days}/>
       }
     }
     <dialog.ConfirmDialog/>

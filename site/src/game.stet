@@ -4,7 +4,7 @@ import storage
 import widgets/dialog
 
 import ./rules/day { DayId, Kind, Turn }
-import ./rules/diary { Diary }
+import ./rules/diary { Diary, Entry }
 import ./rules/record
 import ./rules/shift { Answer, Glimpse, Shift }
 
@@ -79,4 +79,15 @@ pub action close_early(id: DayId) {
     decline: "Keep working",
   )
   if is_sure { @saved.change(diary => diary.close(id)) }
+}
+
+pub fn ask_to_remove(entry: Entry) {
+  is_sure = await dialog.confirm(
+    "Remove this day?",
+    detail: "This can't be undone. The day will no longer count, and you can't work it again.",
+    accept: "Remove it",
+    decline: "Keep it",
+    is_destructive: true,
+  )
+  if is_sure { @saved.change(diary => diary.remove(entry)) }
 }

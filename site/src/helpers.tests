@@ -14,9 +14,9 @@ pub fn lift_tarp(tab: BrowserTab) {
   tab.click("Lift the tarp")
 }
 
-pub fn wait_for_question(tab: BrowserTab) {
+pub fn wait_for_question(tab: BrowserTab, glimpse: Duration = 4s) {
   lift_tarp(tab)
-  wait(6s)
+  wait(glimpse + 2s)
 }
 
 pub fn write_down(tab: BrowserTab, typed: Str) {
@@ -24,9 +24,9 @@ pub fn write_down(tab: BrowserTab, typed: Str) {
   tab.click("Write it down")
 }
 
-pub fn appraise(tab: BrowserTab, estimates: [Int]) {
+pub fn appraise(tab: BrowserTab, estimates: [Int], glimpse: Duration = 4s) {
   for estimate in estimates {
-    wait_for_question(tab)
+    wait_for_question(tab, glimpse: glimpse)
     tab.click("More")
     write_down(tab, "{estimate}")
   }

@@ -2,12 +2,14 @@
 import ../game
 import ../rules/contest
 import ../rules/day
+import ../rules/diary
 import ../rules/ledger
 import ../rules/record
 import ../rules/shift { Shift }
 import ./chance { Chance }
 import ./history { History }
 import ./order { Order }
+import ./remove { RemoveDay }
 import ./result { MarketResult }
 import ./share { Share }
 import ./twins { TwinsList }
@@ -22,6 +24,7 @@ pub view Report(days: [Shift]) {
     <section class="next">
       <button class="primary" on.click={game.go_to_gate()}>"Work another day"</button>
       <Share key={@shown} id={days[@shown].id()} has_pair={record.has_pair(days[@shown])}/>
+      <RemoveDay key={@shown} entry={diary.entry_at(days, @shown)}/>
     </section>
     <History days={days} shown={@shown} on.pick={@shown = value}/>
   </article>

@@ -1,0 +1,157 @@
+import test_tabs { BrowserTab, css, open_tab }
+
+import ../helpers {
+  appraise, close_early, day_77, day_one, market_77, open_saved, progress, saved_day, saved_diary,
+}
+
+with test_tabs
+
+const day_a = saved_day(77, day_77)
+const day_b = saved_day(1, day_one)
+const day_m = saved_day(77, market_77, kind: :market)
+
+const ledger_a = "The troll gained 128 coins merely by speaking first."
+const ledger_b = "The troll gained 112 coins merely by speaking first."
+
+fn work(tab: BrowserTab, link: Str, estimates: [Int]) {
+  tab.visit("/?{link}")
+  tab.click("Open the bridge")
+  appraise(tab, estimates)
+  tab.visit("/")
+}
+
+fn ask_about(tab: BrowserTab, day_name: Str) {
+  tab.click(day_name)
+  tab.click("Remove this day")
+}
+
+fn remove_shown(tab: BrowserTab) {
+  tab.click("Remove this day")
+  tab.click("Remove it")
+}
+
+fn is_asking(tab: BrowserTab) -> Bool { tab.is_visible("Remove this day?") }
+
+fn rows(tab: BrowserTab) -> List<List<Text>> {
+  tab.texts(css(".history td"))
+    .filter(cell => not cell.is_empty())
+    .chunks(6)
+    .map(row => row.list())
+    .reversed()
+}
+
+fn gains(tab: BrowserTab) -> List<Text> { rows(tab).map(row => "{row[0]}: {row[3]}") }
+
+fn has_overall(tab: BrowserTab, pull: Str, pairs: Int) -> Bool {
+  tab.has_text(css(".history"), "Over {pairs} completed pairs,")
+    and tab.has_text(css(".history"), "with a pull of {pull}.")
+}
+
+fn luck_check(tab: BrowserTab) -> List<Text> { tab.texts(css(".recent b")) }
+
+fn score(tab: BrowserTab) -> List<Text> { tab.texts(css(".score")) }
+
+fn open_spoiled() -> BrowserTab {
+  slipped = market_77[..7] + [13] + market_77[8..]
+  open_saved([day_a, saved_day(77, slipped, kind: :market), day_b])
+}
+
+test "keeping a day, or dismissing the question, changes nothing" {
+  tab = open_spoiled()
+  expect has_overall(tab, "5%", 18) and score(tab) == ["Market days won: 0 of 1."]
+  tab.click("Day 2")
+  (screen, stored) = (tab.screen(), tab.stored(:local, "diary"))
+  for is_kept in [true, false, true] {
+    tab.click("Remove this day")
+    expect is_asking(tab) and tab.has_text(css("dialog"), "This can't be undone.")
+    if is_kept { tab.click("Keep it") } else { tab.press("escape") }
+    expect tab.screen() == screen and tab.stored(:local, "diary") == stored
+    expect tab.attribute("Day 2", "aria-current") == "true"
+  }
+}
+
+test "a removed day has no row and counts for nothing, after a reload too" {
+  tab = open_spoiled()
+  ask_about(tab, "Day 2")
+  tab.click("Remove it")
+  for _ in 0..2 {
+    expect tab.is_visible(ledger_b) and gains(tab) == ["Day 1: +128", "Day 2: +112"]
+    expect has_overall(tab, "17%", 12) and luck_check(tab) == ["4 of the 4,096"]
+    expect score(tab).is_empty()
+    tab.reload()
+  }
+}
+
+test "an earlier day comes back into the check for luck" {
+  tab = open_saved([day_a, day_b] + [2, 3, 4, 5].map(seed => saved_day(u32(seed), [100; 12])))
+  expect luck_check(tab) == ["67,108,864 of the 1,073,741,824"]
+  expect tab.has_text(css(".recent"), "That doesn't rule luck out.")
+  ask_about(tab, "Day 4")
+  tab.click("Remove it")
+  expect luck_check(tab) == ["1,048,576 of the 1,073,741,824"]
+  expect tab.has_text(css(".recent"), "So luck is a poor explanation.")
+  expect has_overall(tab, "7%", 30)
+  expect rows(tab).map(row => row[5]) == ["11", "16", "12", "11", "17"]
+}
+
+test "market days leave the record as they're removed" {
+  tab = open_saved([day_a, day_m, saved_day(5, [100; 12], kind: :market)])
+  expect score(tab) == ["Market days won: 1 of 2."]
+  remove_shown(tab)
+  expect tab.is_visible("You beat the troll.") and score(tab) == ["Market days won: 1 of 1."]
+  expect has_overall(tab, "9%", 12)
+  remove_shown(tab)
+  expect tab.is_visible(ledger_a) and tab.count(css(".history")) == 0 and score(tab).is_empty()
+  tab.click("Work another day")
+  expect tab.texts(css(".kinds button")) == ["Ordinary day", "Market day"]
+  expect tab.texts(css(".kinds [aria-pressed=true]")) == ["Ordinary day"]
+}
+
+test "removing the only day leaves a newcomer's first screen" {
+  set_time_limit(2m)
+  tab = open_tab("/")
+  newcomer = tab.screen()
+  tab.visit("/?day=77")
+  tab.click("A stare 8s")
+  tab.click("Open the bridge")
+  appraise(tab, day_77, glimpse: 8s)
+  tab.visit("/")
+  remove_shown(tab)
+  for _ in 0..2 {
+    expect tab.screen() == newcomer and tab.texts(css("[aria-pressed=true]")) == ["A look 4s"]
+    expect tab.count(css(".kinds, .bar button, [role=alert]")) == 0
+    tab.reload()
+  }
+
+  tab.click("Open the bridge")
+  appraise(tab, day_one)
+  tab.click("Work another day")
+  tab.click("Open the bridge")
+  appraise(tab, day_one)
+  expect rows(tab).map(row => row[0]) == ["Day 1", "Day 2"]
+  expect tab.has_text(css(".history"), "Over 12 completed pairs,")
+}
+
+test "a day with no pair can be removed, once it's closed" {
+  set_time_limit(2m)
+  tab = open_tab("/")
+  work(tab, "day=77", day_77)
+  tab.click("Work another day")
+  tab.click("Open the bridge")
+  appraise(tab, [100, 100])
+  expect not tab.is_visible("Remove this day")
+  close_early(tab)
+  expect tab.is_visible("The troll can't settle up yet.")
+  remove_shown(tab)
+  expect tab.is_visible(ledger_a) and tab.count(css(".history")) == 0
+}
+
+test "when two tabs ask about the same day, only that day is removed" {
+  tabs = [open_saved([day_a, day_m, day_b]), open_tab("/")]
+  for tab in tabs { ask_about(tab, "Day 1") }
+  tabs[0].click("Remove it")
+  for tab in tabs {
+    expect not is_asking(tab) and tab.is_visible(ledger_b)
+    expect gains(tab) == ["Day 1 market, won: 0", "Day 2: +112"] and has_overall(tab, "8%", 12)
+  }
+}
