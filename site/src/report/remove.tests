@@ -1,3 +1,4 @@
+import random
 import test_tabs { BrowserTab, css, open_tab }
 
 import ../helpers {
@@ -153,5 +154,98 @@ test "when two tabs ask about the same day, only that day is removed" {
   for tab in tabs {
     expect not is_asking(tab) and tab.is_visible(ledger_b)
     expect gains(tab) == ["Day 1 market, won: 0", "Day 2: +112"] and has_overall(tab, "8%", 12)
+  }
+}
+
+test "a yes from a tab that slept removes the day that it showed, or else nothing" {
+  under_way = saved_day(2, [100], is_closed: false)
+  (meanwhile, left): (List<Text>, List<Text>) = each(
+    ([day_m, day_b], [day_b]),
+    ([day_a, day_b], [day_a, day_b]),
+    ([day_a], [day_a]),
+    ([day_a, day_m, day_b, under_way], [day_a, day_b, under_way]),
+  )
+  tab = open_saved([day_a, day_m, day_b])
+  ask_about(tab, "Day 2")
+  tab.store(:local, "diary", saved_diary(meanwhile), is_heard: false)
+  tab.click("Remove it")
+  expect not is_asking(tab)
+  expect tab.stored(:local, "diary")?.contains(`"days":[` + left.join(",") + "]") == true
+}
+
+test "the question goes when another tab takes its ledger away" {
+  meanwhile: List<Text> = each(
+    [],
+    [day_m, day_b],
+    [day_m, day_b, saved_day(2, day_one)],
+    [day_a, day_m, day_b, saved_day(2, [], is_closed: false)],
+  )
+  tab = open_saved([day_a, day_m, day_b])
+  ask_about(tab, "Day 2")
+  expect is_asking(tab)
+  tab.store(:local, "diary", saved_diary(meanwhile))
+  expect not is_asking(tab) and tab.stored(:local, "diary") == saved_diary(meanwhile)
+}
+
+test "a tab that slept doesn't bring a removed day back when it saves" {
+  awake = open_saved([day_a, day_b])
+  remove_shown(awake)
+  latest = awake.stored(:local, "diary")
+  asleep = open_saved([day_a, day_b])
+  asleep.store(:local, "diary", latest, is_heard: false)
+  asleep.click("Work another day")
+  asleep.click("Open the bridge")
+  close_early(asleep)
+  expect gains(asleep) == ["Day 1: +128", "Day 2: 0"]
+}
+
+test "a removed day's link doesn't deal it again" {
+  tab = open_saved([day_a, day_m])
+  tab.visit("/?market=77")
+  remove_shown(tab)
+  tab.reload()
+  expect tab.is_visible(ledger_a)
+  remove_shown(tab)
+  expect tab.count(css(".invitation")) == 0
+  tab.visit("/?market=78")
+  expect tab.count(css(".invitation")) == 1
+}
+
+test "a day can be removed from an old diary, which has no kinds and repeats a day" {
+  older = saved_diary([day_b, day_a, day_b])
+    .replace(`"kind":"ordinary",`, "")
+    .replace(`,"removed":[]`, "")
+  tab = open_tab("/")
+  tab.store(:local, "diary", older)
+  tab.reload()
+  remove_shown(tab)
+  expect gains(tab) == ["Day 1: +112", "Day 2: +128"]
+}
+
+// The other browser has never had the days that were removed.
+test "whichever days are removed, the page is what the rest would give by themselves" {
+  set_time_limit(2m)
+  var rng = random.new(each(1, 2))
+  var days: List<Text> = [
+    day_a,
+    day_m,
+    saved_day(2, day_one[..9]),
+    saved_day(3, [100]),
+    day_b,
+    saved_day(5, [100; 12], kind: :market),
+    saved_day(6, market_77[..11], kind: :market),
+  ]
+  (tab, plain) = (open_saved(days), open_tab("/", browser: "plain"))
+  while days.size > 2 {
+    at = rng.below(days.size)
+    ask_about(tab, "Day {at + 1}")
+    tab.click("Remove it")
+    _ = days.remove(at)
+    plain.store(:local, "diary", saved_diary(days))
+    plain.reload()
+    expect tab.screen() == plain.screen()
+    picked = "Day {rng.below(days.size) + 1}"
+    for either in [tab, plain] { either.click(picked) }
+    expect tab.screen() == plain.screen()
   }
 }
