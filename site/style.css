@@ -131,7 +131,6 @@ button.primary {
 .next { display: flex; flex-wrap: wrap; align-items: center; gap: 0.75rem; overflow-wrap: anywhere }
 .next button { min-height: 3rem; font-size: 1.1rem }
 .next .remove { color: var(--muted-foreground); font-size: 1rem }
-.next [role="status"] { order: 1 }
 
 @media (max-width: 640px) {
   .next button { width: 100% }

@@ -81,6 +81,9 @@ pub action close_early(id: DayId) {
   if is_sure { @saved.change(diary => diary.close(id)) }
 }
 
+// Removing the only day takes away the button that had the focus, so the first screen takes it.
+pub var has_removed_day = false
+
 pub fn ask_to_remove(entry: Entry) {
   is_sure = await dialog.confirm(
     "Remove this day?",
@@ -89,5 +92,7 @@ pub fn ask_to_remove(entry: Entry) {
     decline: "Keep it",
     is_destructive: true,
   )
-  if is_sure { @saved.change(diary => diary.remove(entry)) }
+  if not is_sure { return }
+  @saved.change(diary => diary.remove(entry))
+  @has_removed_day = true
 }

@@ -7,8 +7,11 @@ import ./rules/load
 import ./rules/shift { Glimpse }
 
 pub view Welcome() {
-  var glimpse = game.days.last()?.glimpse else Glimpse.look
-  var chosen = game.days.last()?.kind else Kind.ordinary
+  // Until the player picks, these follow the latest day, which another tab may remove.
+  var picked_glimpse: Glimpse? = none
+  var picked_kind: Kind? = none
+  live glimpse = @picked_glimpse else game.days.last()?.glimpse else Glimpse.look
+  live chosen = @picked_kind else game.days.last()?.kind else Kind.ordinary
   live kind = if game.has_choice_of_day {
     @chosen
   } else {
@@ -46,7 +49,7 @@ pub view Welcome() {
           <div class="row kinds">
             <div class="segmented" role="group" aria-label="Kind of day">
               for choice in Kind.all {
-                <button aria-pressed={choice == @chosen} on.click={@chosen = choice}>
+                <button aria-pressed={choice == @chosen} on.click={@picked_kind = choice}>
                   {choice.label}
                 </button>
               }
@@ -60,14 +63,14 @@ pub view Welcome() {
           <span id="glimpse" class="muted">"Time to look"</span>
           <div class="segmented" role="group" aria-labelledby="glimpse">
             for choice in Glimpse.all {
-              <button aria-pressed={choice == @glimpse} on.click={@glimpse = choice}>
+              <button aria-pressed={choice == @glimpse} on.click={@picked_glimpse = choice}>
                 "{choice.label} " <small>"{choice.seconds}s"</small>
               </button>
             }
           </div>
           <button
             class="primary end"
-            autofocus={not game.days.is_empty()}
+            autofocus={not game.days.is_empty() or game.has_removed_day}
             on.click={game.begin(@kind, @glimpse)}
           >
             "Open the bridge"

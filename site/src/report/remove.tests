@@ -249,3 +249,45 @@ test "whichever days are removed, the page is what the rest would give by themse
     expect tab.screen() == plain.screen()
   }
 }
+
+fn pressed(tab: BrowserTab) -> List<Text> { tab.texts(css("[aria-pressed=true]")) }
+
+test "a first screen that's open in another tab goes by the days that are left" {
+  tab = open_saved([day_a.replace("look", "glance"), day_m.replace("look", "stare")])
+  (untouched, picked) = (open_tab("/"), open_tab("/"))
+  for other in [untouched, picked] { other.click("New day") }
+  picked.click("A look 4s")
+  picked.click("Market day")
+  expect pressed(untouched) == ["Market day", "A stare 8s"]
+  remove_shown(tab)
+  expect pressed(untouched) == ["Ordinary day", "A glance 2s"]
+  expect pressed(picked) == ["Market day", "A look 4s"]
+  remove_shown(tab)
+  expect pressed(untouched) == ["A look 4s"] and not untouched.is_visible("Back to the ledger")
+}
+
+test "days can be kept or removed by keyboard, and a stray Enter keeps them" {
+  tab = open_saved([day_a, day_b])
+  for next in [css("h2", text: ledger_a), "Open the bridge"] {
+    tab.focus("Work another day")
+    for key in ["tab", "tab", "enter"] { tab.press(key) }
+    expect is_asking(tab) and tab.is_focused("Keep it")
+    tab.press("enter")
+    expect not is_asking(tab) and tab.is_focused("Remove this day")
+    for key in ["enter", "tab", "enter"] { tab.press(key) }
+    expect tab.is_focused(next)
+  }
+}
+
+test "the button and its question fit a phone, either way up" {
+  (width, height) = each((320, 568), (568, 320))
+  tab = open_saved([day_a, day_b])
+  tab.resize(width, height)
+  expect not tab.overflows_horizontally(css("html"))
+  tab.click("Remove this day")
+  for target in ["Remove this day", css("dialog"), "Keep it", "Remove it"] {
+    box = tab.bounding_box(target)
+    expect 0.0 <= box.x and box.x + box.width <= F64(width)
+    expect 0.0 <= box.y and box.y + box.height <= F64(height)
+  }
+}
