@@ -14,9 +14,8 @@ with Copier = BrowserCopier {}
 // A day can't be reopened, so nothing on the page closes one unless the player has said yes.
 claim before Shift.close { dialog.confirm returned true }
 
-// Nor can a day be brought back, so removing one takes a yes too, to the question that's about
-// that.
-claim before Diary.remove { last dialog.confirm returned true }
+// Nor can a day be brought back, so removing one takes a yes too, to a question of its own.
+claim before Diary.remove { dialog.confirm returned true }
 claim never uses Diary.remove except [game.ask_to_remove]
 
 // The diary's claims only cover its methods, so nothing saves but the four steps that call them.

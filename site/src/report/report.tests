@@ -104,9 +104,14 @@ test "until there's a pair, no button on any screen hints at the secret" {
     expect not gives_secret_away(tab)
   }
 
-  expect ["Write it down", "Keep working", "Copy a link for a friend", "Back to the ledger"].all(
-    label => presses.has(label)
-  )
+  expect [
+    "Write it down",
+    "Keep working",
+    "Copy a link for a friend",
+    "Back to the ledger",
+    "Keep it",
+    "Remove it",
+  ].all(label => presses.has(label))
 }
 
 test "the troll can gain nothing, or lose" {
