@@ -173,6 +173,20 @@ test "a yes from a tab that slept removes the day that it showed, or else nothin
   expect tab.stored(:local, "diary")?.contains(`"days":[` + left.join(",") + "]") == true
 }
 
+test "a yes removes a finished day, though another tab has meanwhile said to close it" {
+  first = open_saved([day_a, saved_day(1, day_one[..11], is_closed: false)])
+  second = open_tab("/")
+  first.click("Close early")
+  appraise(second, day_one[11..])
+  second.click("Remove this day")
+  first.click("Close the bridge")
+  second.click("Remove it")
+  for tab in [first, second, first, second] {
+    expect tab.is_visible(ledger_a) and tab.count(css(".history")) == 0
+    tab.reload()
+  }
+}
+
 test "the question goes when another tab takes its ledger away" {
   meanwhile: List<Text> = each(
     [],
