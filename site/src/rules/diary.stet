@@ -11,8 +11,8 @@ pub type Diary {
 }
   // Only the latest day can be under way.
   claim every at in 0..@days.size - 1 { @days[at].is_over() }
-  // Whatever else is done to a diary, no day is lost, swapped or reopened, and no answer is taken
-  // back.
+  // Whatever else is done to a diary, no day is lost or swapped, and no answer is taken back. A day
+  // that's over doesn't change at all, so a question about removing it can't lose track of it.
   claim every method except [remove] {
     every at, earlier in old @days { at < @days.size and carries_on(earlier, @days[at]) }
   }
@@ -38,7 +38,7 @@ spec fn carries_on(earlier: Shift, later: Shift) -> Bool {
   later.id() == earlier.id()
     and later.glimpse == earlier.glimpse
     and (every turn, answer in earlier.answers { later.answers.get(turn) == answer })
-    and if earlier.is_over() { later.is_over() and later.answers == earlier.answers }
+    and if earlier.is_over() { later == earlier }
 }
 
 pub fn Diary.new() -> Diary {

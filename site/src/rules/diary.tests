@@ -123,6 +123,41 @@ type Step =
   | ask_to_remove(Few)
   | say_yes(Few)
 
+// Each day has this many answers, and is closed only if that leaves it under way.
+fn days_stopped_at(stops: [Int]) -> Diary {
+  var diary = Diary()
+  for at, stop in stops {
+    id = ordinary(u32(at))
+    diary.begin(id, :look)
+    for turn in 0..stop { diary.answer(id, turn, hundred) }
+    if diary.is_under_way() { diary.close(id) }
+  }
+
+  diary
+}
+
+test "whatever other tabs do meanwhile, a yes removes its own day and no other" (
+  meanwhile: List<Step>,
+) {
+  var diary = days_stopped_at([each(0, 11, 12), each(11, 12)])
+  asked = entry_at(diary.days, each(0, 1))
+  for step in meanwhile {
+    match step {
+      :begin(id, glimpse) => diary.begin(id, glimpse)
+      :answer(id, from, to, answer) => for turn in from..=to { diary.answer(id, turn, answer) }
+      :close(id) => diary.close(id)
+      :ask_to_remove(_) => {}
+      :say_yes(id) => if diary.days.find_where(played => played.id() == id) is some(at) {
+        diary.remove(entry_at(diary.days, at))
+      }
+    }
+  }
+
+  others = diary.days.filter(played => played.id() != asked.played.id())
+  diary.remove(asked)
+  expect diary.days == others
+}
+
 data Page { id: DayId, glimpse: Glimpse, answers: List<Answer> = [] }
 
 test "whatever several tabs send, the diary agrees with a plain model" (steps: List<Step>) {
