@@ -70,9 +70,10 @@ pub fn Shift.answer(edit self, turn: Turn, answer: Answer) {
 }
 
 pub fn Shift.close(edit self) {
-  claim @is_over() and identical(self, Shift { ..old self, is_closed: true })
+  claim @is_over() and identical(self, Shift { ..old self, is_closed: @is_closed })
+  claim if (old self).is_over() { identical(self, old self) }
 
-  @is_closed = true
+  if not @is_over() { @is_closed = true }
 }
 
 pub fn read_estimate(typed: Str) -> Estimate? { Estimate.of(try typed.trim().to_int()) }
