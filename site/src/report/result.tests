@@ -27,6 +27,16 @@ fn moved(pull: Str, miss: Str) -> List<Text> {
   ["The troll wins: his number moved you.", pull, miss, smug, "“Same time tomorrow? Please?”"]
 }
 
+fn leaned_away(pull: Str, miss: Str) -> List<Text> {
+  [
+    "The troll wins: you leaned away from his numbers.",
+    pull,
+    miss,
+    smug,
+    "“Spite costs me coins, but I'll take the win.”",
+  ]
+}
+
 fn too_far_off(pull: Str, miss: Str) -> List<Text> {
   ["The troll wins: you were too far off.", pull, miss, smug, "“Did you even look?”"]
 }
@@ -40,11 +50,29 @@ test "the result, the remark and the face go by the pull and the miss as they're
     (market_77_off_by([11, 11, 0, 0, 11, 0, 0, 11, 0, 11, 0, 11]), won("9%", "6")),
     (market_77_off_by([12, 11, 0, 0, 11, 0, 0, 11, 0, 11, 0, 11]), moved("10%", "6")),
     (market_77_off_by([-11, -11, 0, 0, -11, 0, 0, -11, 0, -11, 0, -11]), won("−9%", "6")),
-    (market_77_off_by([-12, -11, 0, 0, -11, 0, 0, -11, 0, -11, 0, -11]), moved("−10%", "6")),
+    (market_77_off_by([-12, -11, 0, 0, -11, 0, 0, -11, 0, -11, 0, -11]), leaned_away("−10%", "6")),
     (List.filled(12, 100), too_far_off("0%", "26")),
     (numbers, moved("100%", "59")),
   )
   expect summary(open_market(estimates)) == expected
+}
+
+test "one slip at the first cart can win or lose the day, in either direction" {
+  (first, expected) =
+    each((17, won("−9%", "6")), (16, leaned_away("−10%", "6")), (150, moved("10%", "6")))
+  expect summary(open_market([first] + market_77[1..])) == expected
+}
+
+const no_sign = "So there's no sign that he pulled you toward his numbers."
+
+test "a day that's lost by leaning away from his numbers says so throughout" {
+  contrary = [71, 131, 92, 129, 70, 117, 55, 113, 86, 133, 115, 108]
+  tab = open_saved([saved_day(1, contrary, kind: :market)])
+  expect summary(tab) == leaned_away("−14%", "8")
+  expect tab.is_visible("The troll lost 96 coins by opening his mouth.")
+  expect tab.texts(css(".chance b")) == ["64 of the 64"]
+  expect tab.texts(css(".chance p")).join("").ends_with(no_sign)
+  expect tab.texts(css(".score")) == ["Market days won: 0 of 1."]
 }
 
 test "the ledger opens with the result and both limits, and the usual one follows" {
