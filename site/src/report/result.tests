@@ -1,6 +1,8 @@
-import test_tabs { BrowserTab, css }
+import random
+import test_tabs { BrowserTab, css, open_tab }
 
-import ../helpers { day_77, market_77, market_77_off_by, open_saved, saved_day }
+import ../helpers { day_77, market_77, market_77_off_by, open_saved, saved_day, saved_diary }
+import ../rules/day { Kind }
 
 with test_tabs
 
@@ -73,6 +75,32 @@ test "a day that's lost by leaning away from his numbers says so throughout" {
   expect tab.texts(css(".chance b")) == ["64 of the 64"]
   expect tab.texts(css(".chance p")).join("").ends_with(no_sign)
   expect tab.texts(css(".score")) == ["Market days won: 0 of 1."]
+}
+
+test "on any day, the result and the check for luck agree with the headline" {
+  set_time_limit(2m)
+  var rng = random.new(1), results = Set<Text>()
+  tab = open_tab("/")
+  for seed in 0..60 {
+    (kind, stop) =
+      [(Kind.market, 12), (Kind.market, 7 + rng.below(5)), (Kind.ordinary, 12)][seed % 3]
+    (traffic, sway) = (day.deal(kind, u32(seed)), 6 * (rng.below(9) - 4))
+    estimates = List.filled_by(stop, turn => {
+      cart = traffic.cart(turn)
+      cart.load.worth() + if cart.is_high() { sway } else { 0 }
+    })
+
+    tab.store(:local, "diary", saved_diary([saved_day(u32(seed), estimates, kind: kind)]))
+    expect tab.has_text(css("#verdict"), "The troll lost") == (sway < 0)
+    expect tab.texts(css(".chance p")).join("").ends_with(no_sign) == (sway <= 0)
+    for result in tab.texts(css(".result h2")) {
+      results.add(result)
+      if result.contains("moved you") { expect sway > 0 }
+      if result.contains("leaned away") { expect sway < 0 }
+    }
+  }
+
+  expect ["moved you", "leaned away"].all(words => results.any(result => result.contains(words)))
 }
 
 test "the ledger opens with the result and both limits, and the usual one follows" {

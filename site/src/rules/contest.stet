@@ -20,6 +20,9 @@ pub fn outcome_of(played: Shift) -> Outcome? {
   claim (result == some(:moved)) == (is_finished and not is_unmoved)
   claim (result == some(:too_far_off)) == (is_finished and is_unmoved and not is_close)
 
+  // Nobody is told that his number moved them unless the same ledger says that he gained by it.
+  claim if result == some(:moved) { ledger.total_gain(found) > 0 }
+
   // Nobody wins without looking at the carts.
   spec traffic = day.deal(played.kind, played.seed)
   claim if never_looks(traffic, played.answers) { result != some(:won) }
