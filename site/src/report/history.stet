@@ -26,7 +26,7 @@ fn market_note(played: Shift) -> Text? {
   if played.kind is :ordinary { return none }
   match contest.outcome_of(played) {
     some(:won) => "market, won"
-    some(:moved | :too_far_off) => "market, lost"
+    some(:moved | :leaned_away | :too_far_off) => "market, lost"
     some(:no_contest) | none => "market"
   }
 }

@@ -1,7 +1,9 @@
 import test_tabs { BrowserTab, css }
 
 import ../rules/day
-import ../helpers { day_77, day_one, drifting, open_diary, open_ledger, open_saved, saved_day }
+import ../helpers {
+  day_77, day_one, drifting, market_77, open_diary, open_ledger, open_saved, saved_day,
+}
 
 with test_tabs
 
@@ -169,6 +171,11 @@ test "a market day's row says how it went, and only the finished ones are counte
 
   tab.click("Day 1")
   expect tab.is_focused(css("h2", text: "You beat the troll."))
+}
+
+test "a day that's lost by leaning away from his numbers is marked as lost" {
+  leaning = saved_day(77, [16] + market_77[1..], kind: :market)
+  expect open_saved([saved_day(1, day_one), leaning]).texts(css(".history em")) == ["market, lost"]
 }
 
 test "there's no count of market days until one is finished, even if it's the only day" {

@@ -5,6 +5,7 @@ import ./verdict { pull_text }
 table announcement(outcome: Outcome) -> Str {
   :no_contest  => "No contest: you closed early."
   :moved       => "The troll wins: his number moved you."
+  :leaned_away => "The troll wins: you leaned away from his numbers."
   :too_far_off => "The troll wins: you were too far off."
   :won         => "You beat the troll."
 }

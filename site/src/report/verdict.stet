@@ -42,6 +42,7 @@ fn reaction(pairs: [Twins], outcome: Outcome?) -> (Mood, Str) {
   match outcome {
     some(:won) => (:glum, "Beaten! On my own bridge!")
     some(:moved) => (:smug, "Same time tomorrow? Please?")
+    some(:leaned_away) => (:smug, "Spite costs me coins, but I'll take the win.")
     some(:too_far_off) => (:smug, "Did you even look?")
     some(:no_contest) | none => {
       gain = ledger.total_gain(pairs)

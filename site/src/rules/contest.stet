@@ -7,21 +7,24 @@ import ./shift { Answer, Shift }
 pub const greatest_pull = 9
 pub const greatest_miss = 12
 
-pub type Outcome = no_contest | moved | too_far_off | won
+pub type Outcome = no_contest | moved | leaned_away | too_far_off | won
 
 // The result of a day that's over. Only a market day with a completed pair has one.
 pub fn outcome_of(played: Shift) -> Outcome? {
   spec found = ledger.pairs_of(played)
   spec is_finished = played.kind is :market and played.answers.size == 12
   spec is_unmoved = ledger.pull_percent(found) is some(percent) and -9 <= percent <= 9
+  spec is_contrary = ledger.pull_percent(found) is some(percent) and percent < -9
   spec is_close = ledger.miss(found) is some(coins) and coins <= 12
   claim (result is none) == (played.kind is :ordinary or found.is_empty())
   claim (result == some(:won)) == (is_finished and is_unmoved and is_close)
-  claim (result == some(:moved)) == (is_finished and not is_unmoved)
+  claim (result == some(:moved)) == (is_finished and not is_unmoved and not is_contrary)
+  claim (result == some(:leaned_away)) == (is_finished and is_contrary)
   claim (result == some(:too_far_off)) == (is_finished and is_unmoved and not is_close)
 
-  // Nobody is told that his number moved them unless the same ledger says that he gained by it.
+  // Nobody is told that they went one way by a ledger whose coins went the other.
   claim if result == some(:moved) { ledger.total_gain(found) > 0 }
+  claim if result == some(:leaned_away) { ledger.total_gain(found) < 0 }
 
   // Nobody wins without looking at the carts.
   spec traffic = day.deal(played.kind, played.seed)
@@ -32,7 +35,8 @@ pub fn outcome_of(played: Shift) -> Outcome? {
   (pull, miss) = (try ledger.pull_percent(pairs), try ledger.miss(pairs))
   if played.answers.size < cart_count { return :no_contest }
   proof not_looking_misses(pairs, traffic, played.answers)
-  if pull.abs() > greatest_pull { return :moved }
+  if pull > greatest_pull { return :moved }
+  if pull < -greatest_pull { return :leaned_away }
   if miss > greatest_miss { :too_far_off } else { :won }
 }
 

@@ -33,7 +33,7 @@ test "a pull of 9 wins either way, and one of 10 doesn't" (seed: u32) {
   sign = each(1, -1)
   expect market(seed, (_, cart) => swayed(cart, sign * 11)) == (sign * 9, 6, :won)
   expect market(seed, (_, cart) => swayed(cart, sign * if cart.number == 163 { 12 } else { 11 }))
-    == (sign * 10, 6, :moved)
+    == (sign * 10, 6, if sign > 0 { :moved } else { :leaned_away })
 }
 
 test "nobody wins without looking" (seed: u32, after_low: Estimate, after_high: Estimate) {
@@ -60,8 +60,10 @@ test "the result matches a plain model" (kind: Kind, seed: u32, slips: [Slip; 12
     none
   } else if stop < 12 {
     :no_contest
-  } else if gain.abs() >= 67 {
+  } else if gain >= 67 {
     :moved
+  } else if gain <= -67 {
+    :leaned_away
   } else if distance >= 150 {
     :too_far_off
   } else {
