@@ -9,7 +9,10 @@ const columns_each_side = 13
 const floor = 104
 
 fn reading(gain: Int, odds: Odds) -> Str {
-  if gain <= 0 { return "So there's no sign that he pulled you toward his numbers." }
+  if gain <= 0 {
+    return "So there's no sign that he pulled you toward his numbers."
+  }
+
   if odds.are_long() { return "So luck is a poor explanation." }
   "That's not rare enough to rule luck out. More days would tell you more."
 }

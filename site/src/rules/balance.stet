@@ -1,7 +1,7 @@
 // What it means for a day's pairs to be even, and proofs of what follows. None of this is built.
 import ./day { Day, Turn, cart_count, pair_count }
 import ./ledger { Twins, are_true_pairs }
-import ./shift { Answer }
+import ./shift { Answer, Shift }
 
 // These two counts go through the morning's carts, and know nothing of the ledger's list of pairs.
 pub spec fn completed(traffic: Day, answers: [Answer]) -> Int {
@@ -75,4 +75,64 @@ proof fn gains_follow_order(pairs: [Twins], rise: Int) {
 
   claim pairs.sum(twins => twins.gain())
     == rise * (pairs.size - 2 * pairs.count(twins => twins.high.turn < twins.low.turn))
+}
+
+// What "How he did it" promises: over a whole day, raising each load's second estimate by the same
+// amount gains him nothing.
+pub proof fn equal_rise_gains_nothing(played: Shift, raised: Shift, rise: Int) {
+  spec traffic = day.deal(played.kind, played.seed)
+
+  require raised.kind == played.kind and raised.seed == played.seed
+  require is_raised(traffic, played.answers, raised.answers, rise)
+
+  spec before = ledger.pairs_of(played)
+  spec after = ledger.pairs_of(raised)
+  claim ledger.total_gain(after) == ledger.total_gain(before)
+
+  prove before.size == pair_count and after.size == pair_count
+  prove every at in 0..pair_count { after[at].gain() == gain_after(before[at], rise) } by {
+    pair_follows_rise(before[at], after[at], traffic, played.answers, raised.answers, rise)
+  }
+
+  rises_add_up(before, after, rise)
+}
+
+spec fn is_raised(traffic: Day, answers: [Answer], raised: [Answer], rise: Int) -> Bool {
+  answers.size == cart_count and raised.size == cart_count and every turn: Turn {
+    raised[turn].estimate
+      == answers[turn].estimate + if traffic.twin_of(turn) < turn { rise } else { 0 }
+  }
+}
+
+spec fn gain_after(twins: Twins, rise: Int) -> Int {
+  twins.gain() + if twins.high.turn < twins.low.turn { -rise } else { rise }
+}
+
+proof fn pair_follows_rise(
+  before: Twins,
+  after: Twins,
+  traffic: Day,
+  answers: [Answer],
+  raised: [Answer],
+  rise: Int,
+) {
+  require is_raised(traffic, answers, raised, rise), before.first_turn() == after.first_turn()
+  require ledger.is_true_pair(before, traffic, answers), ledger.is_true_pair(after, traffic, raised)
+  claim after.gain() == gain_after(before, rise)
+
+  day.twin_is_found(traffic, before.low.turn)
+  day.twin_is_found(traffic, after.low.turn)
+  day.every_cart_has_a_twin(traffic, before.low.turn)
+  day.every_cart_has_a_twin(traffic, after.low.turn)
+  prove before.low.turn == after.low.turn and before.high.turn == after.high.turn
+}
+
+proof fn rises_add_up(before: [Twins], after: [Twins], rise: Int) {
+  require before.size == after.size
+  require every at in 0..before.size { after[at].gain() == gain_after(before[at], rise) }
+  claim after.sum(twins => twins.gain())
+    == before.sum(twins => twins.gain())
+      + rise * (before.size - 2 * before.count(twins => twins.high.turn < twins.low.turn))
+
+  if before.size > 0 { rises_add_up(before[1..], after[1..], rise) }
 }

@@ -70,6 +70,9 @@ pub fn completed_pairs(traffic: Day, answers: [Answer]) -> List<Twins> {
   claim result.size == balance.completed(traffic, answers)
   claim high_first_count(result) == balance.high_first(traffic, answers)
   claim if answers.size == cart_count { has_every_load(result, traffic) }
+  claim if answers.size == cart_count {
+    every at, twins in result { twins.first_turn() == at }
+  }
 
   var found = List<Twins>()
   for turn in 0..pair_count {
@@ -86,6 +89,7 @@ pub fn completed_pairs(traffic: Day, answers: [Answer]) -> List<Twins> {
     invariant if answers.size == cart_count {
       found.size == turn
         and every at, twins in found { twins.worth() == traffic.pairs[at].first.load.worth() }
+        and every at, twins in found { twins.first_turn() == at }
     }
 
     proof balance.morning_cart_opens(traffic, answers, turn)

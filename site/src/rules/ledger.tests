@@ -59,6 +59,11 @@ test "growing more generous in the afternoon isn't taken for a pull" (seed: u32)
   expect total_gain(pairs) == 0
 }
 
+test "growing bolder with each cart tips some days for the troll, and some against him" {
+  gains = List.filled_by(20, seed => total_gain(play(u32(seed), (turn, _) => 80 + 4 * turn)))
+  expect gains.any(gain => gain > 0) and gains.any(gain => gain < 0)
+}
+
 // This model knows nothing of how a day is dealt. It matches the carts by their goods.
 test "the gain matches a plain model, wherever the day stops" (
   kind: Kind,
