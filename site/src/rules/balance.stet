@@ -122,8 +122,6 @@ proof fn pair_follows_rise(
 
   day.twin_is_found(traffic, before.low.turn)
   day.twin_is_found(traffic, after.low.turn)
-  day.every_cart_has_a_twin(traffic, before.low.turn)
-  day.every_cart_has_a_twin(traffic, after.low.turn)
   prove before.low.turn == after.low.turn and before.high.turn == after.high.turn
 }
 
