@@ -33,7 +33,8 @@ pub view Order(traffic: Day, appraised: Int) {
     </svg>
     <p>
       "Here are the day's carts and his numbers. Each arc joins two twins, with at least {fewest_between} carts between them. "
-      "The high number comes first in half of the pairs, so over a whole day, growing bolder or more careful doesn't favor him."
+      "The high number comes first in half of the pairs, so over a whole day, raising each load's second estimate by the same amount gains him nothing. "
+      "A gradual drift can still tip a day either way."
     </p>
   </div>
 }
