@@ -1,8 +1,10 @@
+import random
 import test_tabs { BrowserTab, css, open_tab }
 
 import ./helpers {
   appraise, close_early, day_77, day_one, market_77, open_saved, progress, saved_day, saved_diary,
 }
+import ./rules/day { Kind }
 
 with test_tabs
 
@@ -89,4 +91,51 @@ test "a tab that slept at an invitation owns up to a day that's been had meanwhi
   if not is_heard { tab.click("Open the bridge") }
   expect tab.is_visible(notice) and tab.is_visible(ledger_a) == (notice == used)
   expect tab.stored(:local, "diary") == latest
+}
+
+const links = [(Kind.ordinary, 77), (Kind.market, 77), (Kind.ordinary, 1), (Kind.market, 1)]
+
+fn address_of(link: (Kind, Int)) -> Text { "/?{link.0.link_name}={link.1}" }
+
+// Whether the browser has saved anything of this day, even just that it was removed.
+fn has_had(tab: BrowserTab, link: (Kind, Int)) -> Bool {
+  id = `"kind":"` + link.0.name + `","seed":` + "{link.1}"
+  [",", "}"].any(end => tab.stored(:local, "diary")?.contains(id + end) == true)
+}
+
+fn make_move(tab: BrowserTab, edit rng: random.Rng) {
+  buttons = tab.texts(css(".bar button, .briefing .primary, .remove, .history td button"))
+  label = buttons.get(rng.below(buttons.size + 1)) else {
+    tab.visit(address_of(links[rng.below(links.size)]))
+    return
+  }
+
+  tab.click(label)
+  if label == "Close early" { tab.click("Close the bridge") }
+  if label == "Remove this day" { tab.click("Remove it") }
+}
+
+test "whatever two tabs do, no other day is passed off as the one in the address" {
+  set_time_limit(3m)
+  var rng = random.new(1), at_ledger = 0, at_gate = 0
+  tabs = [open_tab("/"), open_tab("/")]
+  for step in 0..160 {
+    if step % 20 == 0 { tabs[0].store(:local, "diary", saved_diary([day_a, day_m])) }
+    make_move(tabs[rng.below(2)], edit rng)
+    for tab in tabs {
+      is_used = links.any(link => address_of(link) == tab.address() and has_had(tab, link))
+      expect has_notice(tab) == is_used
+      if not is_used { continue }
+      if tab.count(css(".report")) == 1 {
+        at_ledger += 1
+        tab.click("Copy a link for a friend")
+        expect tab.is_visible(used) and tab.copied() == "https://page.test{tab.address()}"
+      } else {
+        at_gate += 1
+        expect tab.is_visible(used_at_gate)
+      }
+    }
+  }
+
+  expect at_ledger >= 10 and at_gate >= 10
 }
