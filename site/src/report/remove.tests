@@ -298,6 +298,9 @@ test "the button and its question fit a phone, either way up" {
   tab = open_saved([day_a, day_b])
   tab.resize(width, height)
   expect not tab.overflows_horizontally(css("html"))
+
+  // A click alone scrolls the button just to the window's edge, give or take part of a pixel.
+  tab.focus("Remove this day")
   tab.click("Remove this day")
   for target in ["Remove this day", css("dialog"), "Keep it", "Remove it"] {
     box = tab.bounding_box(target)
