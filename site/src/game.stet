@@ -22,6 +22,27 @@ pub live invitation: DayId? = match linked_day() {
   else => none
 }
 
+// The link names a day that has been played. That day is at `linked_at`, unless it was removed.
+pub live has_used_link = linked_day() is not none and @invitation is none
+
+pub live linked_at: Int? = if linked_day() is some(id) {
+  @saved.value.position_of(id)
+} else {
+  none
+}
+
+// Once the player has moved on, the address mustn't name a day other than the one on show.
+pub fn drop_used_link() {
+  if @has_used_link { router.replace("/") }
+}
+
+// A day that's under way comes first, and after a reload it still ends at its own ledger.
+task leave_used_link {
+  run while @has_used_link and @saved.value.is_under_way()
+
+  drop_used_link()
+}
+
 fn linked_day() -> DayId? {
   for kind in Kind.all {
     text = router.query(kind.link_name) else continue
@@ -44,17 +65,29 @@ task leave_gate {
   @wants_gate = false
 }
 
+// An invitation gives way to its day's ledger, if another tab turns out to have played that day.
+task leave_invitation {
+  run while @linked_at is not none
+
+  @wants_gate = false
+}
+
+live is_link_removed = @has_used_link and @linked_at is none
+
 pub type Screen = gate | bridge(Shift, Turn) | ledger
 
 pub live screen: Screen = match @days.last() {
   some(today) if today.turn() is some(turn) => :bridge(today, turn)
-  some(_) if not @wants_gate => :ledger
+  some(_) if not @wants_gate and not @is_link_removed => :ledger
   else => :gate
 }
 
 pub fn go_to_gate() { @wants_gate = true }
 
-pub fn go_to_ledger() { @wants_gate = false }
+pub fn go_to_ledger() {
+  if @is_link_removed { drop_used_link() }
+  @wants_gate = false
+}
 
 // An invitation's day comes before the kind that's asked for.
 pub fn begin(kind: Kind, glimpse: Glimpse) {
@@ -62,7 +95,7 @@ pub fn begin(kind: Kind, glimpse: Glimpse) {
   @saved.change(diary => diary.begin(id, glimpse))
 
   // If another tab turns out to have played that day, its ledger is what's left to see.
-  go_to_ledger()
+  @wants_gate = false
 }
 
 pub fn answer(id: DayId, turn: Turn, given: Answer) {
@@ -95,4 +128,5 @@ pub fn ask_to_remove(entry: Entry) {
   if not is_sure { return }
   @saved.change(diary => diary.remove(entry))
   @has_removed_day = true
+  drop_used_link()
 }

@@ -80,6 +80,31 @@ test "removing the link's day takes the notice away" {
   expect tab.is_visible(ledger_b) and not has_notice(tab)
 }
 
+test "the notice follows the player to the first screen, and never to another day's ledger" {
+  tab = open_saved([day_a, day_b])
+  tab.visit("/?day=77")
+  tab.click("Work another day")
+  expect tab.is_visible(used_at_gate)
+  tab.click("Back to the ledger")
+  expect tab.is_visible(ledger_a) and tab.is_visible(used)
+  remove_shown(tab)
+  tab.visit("/?day=77")
+  expect tab.is_visible(used_at_gate)
+  tab.click("Back to the ledger")
+  expect tab.is_visible(ledger_b) and not has_notice(tab) and tab.address() == "/"
+}
+
+test "in a small window, the notice has the focus and is in view" {
+  tab = open_saved([day_a, day_m, day_b])
+  remove_shown(tab)
+  tab.resize(240, 427)
+  for (link, notice) in [("day=77", used), ("market=77", used), ("day=1", used_at_gate)] {
+    tab.visit("/?{link}")
+    box = tab.bounding_box(css("p", text: notice))
+    expect tab.is_focused(css("p", text: notice)) and 0.0 <= box.y <= 427.0 - box.height
+  }
+}
+
 test "a tab that slept at an invitation owns up to a day that's been had meanwhile" {
   (latest, notice) = each(
     (saved_diary([day_a, day_b]), used),
@@ -105,7 +130,7 @@ fn has_had(tab: BrowserTab, link: (Kind, Int)) -> Bool {
 
 fn make_move(tab: BrowserTab, edit rng: random.Rng) {
   buttons = tab.texts(css(".bar button, .briefing .primary, .remove, .history td button"))
-  label = buttons.get(rng.below(buttons.size + 1)) else {
+  label = buttons.get(rng.below(buttons.size + 3)) else {
     tab.visit(address_of(links[rng.below(links.size)]))
     return
   }

@@ -5,6 +5,7 @@ import ./prices { PriceBoard }
 import ./rules/day { Cart, Kind, cart_count }
 import ./rules/load
 import ./rules/shift { Glimpse }
+import ./used_link { UsedLink }
 
 pub view Welcome() {
   // Until the player picks, these follow the latest day, which another tab may remove.
@@ -35,6 +36,7 @@ pub view Welcome() {
             "Your saved days couldn't be read. Opening the bridge starts a new diary, and the old one is set aside in this browser."
           </p>
         }
+        if game.has_used_link { <UsedLink is_at_gate={true}/> }
         <p>
           <b>"You're the new appraiser at the toll bridge. "</b>
           "Glimpse {cart_count} carts and say what each is worth. The troll will shout a number from his wheel first. It means nothing. "

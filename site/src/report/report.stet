@@ -6,6 +6,7 @@ import ../rules/diary
 import ../rules/ledger
 import ../rules/record
 import ../rules/shift { Shift }
+import ../used_link { UsedLink }
 import ./chance { Chance }
 import ./history { History }
 import ./order { Order }
@@ -15,18 +16,25 @@ import ./share { Share }
 import ./twins { TwinsList }
 import ./verdict { Verdict }
 
-// It opens at the latest of the days, of which there's at least one.
+// It opens at the link's day, or else at the latest of the days, of which there's at least one.
 pub view Report(days: [Shift]) {
-  var shown = days.size - 1
+  var picked = days.size - 1
+  live shown = game.linked_at else @picked
+
+  fn pick(at: Int) {
+    if at != @shown { game.drop_used_link() }
+    @picked = at
+  }
 
   <article class="booth report">
+    if game.has_used_link { <section><UsedLink is_at_gate={false}/></section> }
     <DayReport key={@shown} played={days[@shown]}/>
     <section class="next">
       <button class="primary" on.click={game.go_to_gate()}>"Work another day"</button>
       <Share key={@shown} id={days[@shown].id()} has_pair={record.has_pair(days[@shown])}/>
       <RemoveDay key={@shown} entry={diary.entry_at(days, @shown)}/>
     </section>
-    <History days={days} shown={@shown} on.pick={@shown = value}/>
+    <History days={days} shown={@shown} on.pick={pick(value)}/>
   </article>
 }
 

@@ -64,6 +64,14 @@ pub fn Diary.has_played(self, id: DayId) -> Bool {
   @removed.has(id) or @days.any(played => played.id() == id)
 }
 
+// Where a day is among those that are saved. Of one that an old diary repeats, it's the latest.
+pub fn Diary.position_of(self, id: DayId) -> Int? {
+  claim (result is none) == every played in @days { played.id() != id }
+  claim if result is some(at) { @days.get(at)?.id() == id }
+
+  @days.find_last_where(played => played.id() == id)
+}
+
 // The first day of this kind, from this seed on, that could be begun.
 pub fn Diary.unplayed_day(self, kind: Kind, from: u32) -> DayId {
   claim result.kind == kind

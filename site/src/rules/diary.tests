@@ -88,6 +88,9 @@ test "of a day that an old diary repeats, only the copy that was asked about goe
   }
 }
 
+expect [1, 2, 3].map(seed => closed_days([1, 2, 1]).position_of(ordinary(u32(seed))))
+  == [2, 1, none]
+
 test "a day that's under way can't be removed, and goes on when another is" {
   var diary = closed_days([1])
   diary.begin(ordinary(2), :look)

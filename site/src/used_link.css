@@ -1,0 +1,1 @@
+p { outline: none; scroll-margin: 1rem }
