@@ -1,0 +1,85 @@
+// What large_text.py runs in the page.
+
+// Boxes are laid out in fractions of a pixel, and scrolled in whole ones.
+const slack = 1;
+
+async function settle() {
+  for (let frame = 0; frame < 3; frame++) await new Promise(requestAnimationFrame);
+}
+
+function press(label) {
+  [...document.querySelectorAll("button")].find(button => button.innerText.startsWith(label)).click();
+}
+
+function holdsAcross(outer, inner) {
+  return outer.left - slack <= inner.left && inner.right <= outer.right + slack;
+}
+
+function holdsDown(outer, inner) {
+  return outer.top - slack <= inner.top && inner.bottom <= outer.bottom + slack;
+}
+
+function windowBox() {
+  const { clientWidth, clientHeight } = document.documentElement;
+  return new DOMRect(0, 0, clientWidth, clientHeight);
+}
+
+// It leaves out drawings, and whatever is clipped to nothing so that only a screen reader has it.
+function isOnShow(element) {
+  if (element.closest("svg") || !element.checkVisibility({ visibilityProperty: true })) return false;
+  for (let around = element; around; around = around.parentElement) {
+    if (around.offsetWidth === 1 && around.offsetHeight === 1) return false;
+  }
+  return true;
+}
+
+// Each word and control that's on show, with its box and the element that it's in.
+function pieces() {
+  const root = document.querySelector("dialog[open]") ?? document.body;
+  const found = [...root.querySelectorAll("button, input, select")].filter(isOnShow).map(control => ({
+    name: control.innerText || control.ariaLabel || control.type,
+    box: control.getBoundingClientRect(),
+    parent: control.parentElement,
+  }));
+
+  const texts = document.createTreeWalker(root, NodeFilter.SHOW_TEXT);
+  for (let text; (text = texts.nextNode()); ) {
+    if (!isOnShow(text.parentElement)) continue;
+    for (const word of text.data.matchAll(/\S+/g)) {
+      const range = new Range();
+      range.setStart(text, word.index);
+      range.setEnd(text, word.index + word[0].length);
+      for (const box of range.getClientRects()) found.push({ name: word[0], box, parent: text.parentElement });
+    }
+  }
+  return found;
+}
+
+// Scrolling down is fine, and scrolling sideways isn't.
+function isCutOff({ box, parent }) {
+  for (let around = parent; around !== document.body; around = around.parentElement) {
+    const { overflowX, overflowY } = getComputedStyle(around);
+    const outer = around.getBoundingClientRect();
+    if ((overflowX !== "visible" || around.matches("button")) && !holdsAcross(outer, box)) return true;
+    if (/auto|scroll/.test(overflowY)) return !holdsAcross(windowBox(), box);
+    if ((overflowY !== "visible" || around.matches("button")) && !holdsDown(outer, box)) return true;
+  }
+  return !holdsAcross(windowBox(), box);
+}
+
+async function misfits() {
+  await settle();
+  const faults = pieces().filter(isCutOff).map(piece => `"${piece.name}" is cut off`);
+  for (const element of document.querySelectorAll("html, input")) {
+    if (element.scrollWidth > element.clientWidth) faults.push(`the ${element.localName} scrolls sideways`);
+  }
+  return [...new Set(faults)];
+}
+
+async function hiddenGoods() {
+  await settle();
+  const frames = [windowBox(), document.querySelector(".scene").getBoundingClientRect()];
+  const goods = [...document.querySelectorAll(".scene .good")].map(good => good.getBoundingClientRect());
+  const seen = goods.filter(good => good.width >= 8 && frames.every(frame => holdsAcross(frame, good) && holdsDown(frame, good)));
+  return seen.length > 0 && seen.length === goods.length ? [] : [`${seen.length} of ${goods.length} goods are in view`];
+}
