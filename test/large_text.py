@@ -22,8 +22,14 @@ from pathlib import Path
 NARROWEST = {16: (240, 427), 24: (320, 568), 32: (360, 640)}
 
 
+# These are on both sides of each change of layout, upright and on their sides.
+WIDER = [(280, 500), (320, 568), (360, 640), (412, 800), (480, 800), (568, 320), (640, 360), (641, 360),
+         (641, 561), (768, 1024), (844, 390), (1024, 600), (1280, 560), (1280, 800), (1920, 1080)]
+
+
 def windows(font_size):
-    return [NARROWEST[font_size]]
+    narrowest = NARROWEST[font_size]
+    return [narrowest] + [window for window in WIDER if window[0] > narrowest[0]]
 
 
 def day(kind, seed, estimates, is_closed=True):
@@ -33,6 +39,12 @@ def day(kind, seed, estimates, is_closed=True):
 
 DAY_A = day("ordinary", 77, [100, 125, 110, 120, 100, 105, 95, 105, 125, 120, 118, 85])
 DAY_M = day("market", 77, [83, 68, 138, 130, 115, 122, 83, 138, 115, 122, 68, 130])
+# These have the widest figures, and the longest notes and results.
+AWKWARD = [
+    day("ordinary", 1, [100, 100]),
+    day("ordinary", 4294967295, [252, 0, 252, 0, 0, 252, 252, 0, 0, 0, 252]),
+    day("market", 77, [0, 0, 252, 252, 0, 252, 252, 0, 252, 0, 252, 0]),
+]
 MEASURE = (Path(__file__).parent / "page" / "measure.js").read_text()
 
 
@@ -149,6 +161,20 @@ class Player:
         self.check("the choice of day")
         self.open([DAY_A, DAY_M])
         self.check("a market day's ledger")
+        self.open(AWKWARD, "/?market=77")
+        self.check("a lost day's ledger, from its link")
+        self.press("Day 2", then=".verdict .warning")
+        self.browser.run("navigator.clipboard.writeText = () => Promise.reject(new Error())")
+        self.press("Copy a link", then=".next [role=status]:not(:empty)")
+        self.check("an uneven day's ledger, with a link to copy by hand")
+        self.press("Day 1", then=".report:not(:has(.verdict))")
+        self.check("a ledger with no pair")
+        self.press("Remove this day", then="dialog[open]")
+        self.check("the question about removing")
+        self.open([DAY_A], "/?day=1", removed=[{"kind": "ordinary", "seed": 1}])
+        self.check("a removed day's link")
+        self.open("garbled", "/?market=77")
+        self.check("a lost diary")
 
         today = {**DAY_M, "answers": DAY_M["answers"][:11], "is_closed": False}
         self.open([today])
@@ -159,6 +185,11 @@ class Player:
         self.press("More", then="#estimate")
         self.type("120")
         self.check("an estimate")
+        self.type("0")
+        self.press("Write it down", then=".danger")
+        self.check("a refused estimate")
+        self.press("Close early", then="dialog[open]")
+        self.check("the question about closing")
         self.check_glimpses(today)
         return self.faults
 

@@ -49,7 +49,9 @@ function pieces() {
       const range = new Range();
       range.setStart(text, word.index);
       range.setEnd(text, word.index + word[0].length);
-      for (const box of range.getClientRects()) found.push({ name: word[0], box, parent: text.parentElement });
+      const boxes = [...range.getClientRects()];
+      const isSplit = boxes.length > 1 && !word[0].includes("-") && !word[0].includes("://");
+      for (const box of boxes) found.push({ name: word[0], box, parent: text.parentElement, isWord: true, isSplit });
     }
   }
   return found;
@@ -67,13 +69,40 @@ function isCutOff({ box, parent }) {
   return !holdsAcross(windowBox(), box);
 }
 
+function fontSize(element) {
+  return parseFloat(getComputedStyle(element).fontSize);
+}
+
+// Even the small print is three quarters of the size that the browser is set to.
+function isShrunk({ parent }) {
+  return fontSize(parent) < 0.75 * fontSize(document.documentElement);
+}
+
+// Lines are set close, so a word runs into another only if it crosses the middle of that one's line.
+function collides(one, other) {
+  const middle = (other.box.top + other.box.bottom) / 2;
+  return one !== other
+    && one.box.top < middle && middle < one.box.bottom
+    && Math.min(one.box.right, other.box.right) - Math.max(one.box.left, other.box.left) > slack;
+}
+
 async function misfits() {
   await settle();
-  const faults = pieces().filter(isCutOff).map(piece => `"${piece.name}" is cut off`);
+  const all = pieces();
+  const words = all.filter(piece => piece.isWord);
+  const faults = [
+    [all.filter(isCutOff), "cut off"],
+    [words.filter(isShrunk), "too small"],
+    [words.filter(word => word.isSplit), "split across lines"],
+    [words.filter(word => words.some(other => collides(word, other))), "on top of each other"],
+  ]
+    .filter(([found]) => found.length > 0)
+    .map(([found, fault]) => `${fault}: ${JSON.stringify(found.slice(0, 6).map(piece => piece.name))}`);
+
   for (const element of document.querySelectorAll("html, input")) {
     if (element.scrollWidth > element.clientWidth) faults.push(`the ${element.localName} scrolls sideways`);
   }
-  return [...new Set(faults)];
+  return faults;
 }
 
 async function hiddenGoods() {
