@@ -2,11 +2,17 @@
 
 @palette { color: #2f6f55; gray: warm }
 
+/* A query that makes text smaller is in px, so that larger text never sets it off. One that only
+   stacks things for want of room is in em, so that it does. */
+
 :root {
   --font-heading: "Iowan Old Style", "Palatino Linotype", Palatino, Georgia, "Liberation Serif", serif;
   --font-sans: var(--font-heading);
-  --font-size: 17px;
+  --font-size: 1.0625rem;
   --radius: 10px;
+
+  /* Large text on a phone needs the width more than the margins do. */
+  --gutter: min(1rem, 5vw);
 
   --night: #17292b;
   --paper: #fbf3df;
@@ -26,7 +32,7 @@ main {
   width: clamp(57rem, (100dvh - 16rem) * 1000 / 520, 70rem);
   max-width: 100%;
   margin: 0 auto;
-  padding: 0 0.75rem 0.75rem;
+  padding: 0 calc(0.75 * var(--gutter)) 0.75rem;
   background: none;
 }
 
@@ -34,13 +40,15 @@ main:has(.report) { width: 66rem }
 
 .bar {
   display: flex;
+  flex-wrap: wrap;
   align-items: center;
-  gap: 0 1rem;
+  gap: 0.25rem var(--gutter);
   min-height: 3.75rem;
+  padding-block: 0.25rem;
   color: var(--paper);
 }
 
-.bar h1 { margin: 0 auto 0 0; font-size: clamp(1.15rem, 4vw, 1.5rem) }
+.bar h1 { flex: 1 1 8rem; margin: 0; font-size: clamp(1.15rem, 4vw, 1.5rem) }
 
 .progress { display: flex; align-items: center; gap: 0.75rem; margin: 0 }
 
@@ -72,7 +80,7 @@ main:has(.report) { width: 66rem }
   grid-template-columns: auto 1fr;
 }
 
-@media (max-width: 640px) {
+@media (max-width: 40em) {
   .desk { grid-template-columns: 100% }
   .bar:has(.progress) { justify-content: space-between }
   .bar:has(.progress) h1 { display: none }
@@ -83,13 +91,20 @@ main:has(.report) { width: 66rem }
   main:has(.outdoors) { width: calc((100dvh - 3.5rem) * 590 / 520 + 21.5rem) }
   .bar { min-height: 2.75rem }
   .pips { display: none }
-  .outdoors { display: grid; grid-template-columns: minmax(0, 1fr) 20rem }
+  .outdoors { display: grid; grid-template-columns: minmax(0, 1fr) min(20rem, 55vw) }
   .desk { grid-template-columns: 100%; grid-template-rows: auto 1fr }
+}
+
+:is(.bar, .desk, .next, dialog) button { max-width: 100%; white-space: normal }
+
+dialog.confirm {
+  max-width: calc(100% - 2.5 * var(--gutter));
+  padding: calc(1.5 * var(--gutter));
 }
 
 button.primary {
   min-height: 3rem;
-  padding-inline: 1.4rem;
+  padding-inline: calc(1.4 * var(--gutter));
   font-size: 1.1rem;
   font-weight: bold;
 }
@@ -100,7 +115,7 @@ button.primary {
 .bar button { flex: none; border: 1px solid #6f8784; background: none; color: var(--paper) }
 .bar button:hover { background: #fff2 }
 
-.report { --margin: clamp(1rem, 4vw, 2.5rem) }
+.report { --margin: clamp(var(--gutter), 4vw, 2.5rem) }
 
 .report > section { padding: 1.75rem var(--margin) }
 .report > section:not(:first-child) { border-top: 1px solid var(--rule) }
@@ -121,6 +136,22 @@ button.primary {
 
 .history > div { max-width: 46rem }
 
+/* The table's own widths would be in pixels, and wouldn't grow with the text. */
+.history table { min-width: 0 }
+.history th:nth-child(1) { width: 12rem }
+.history th:nth-child(2) { width: 6.5rem }
+.history th:is(:nth-child(3), :nth-child(4)) { width: 5.25rem }
+.history th:nth-child(5) { width: 8.75rem }
+
+/* A card has no room for its column of labels, so each figure goes under its own. */
+@media (max-width: 19em) {
+  .history td:not(:first-child) { padding-inline-start: 0 }
+  .history td::before { position: static; float: none; width: auto; margin-inline: 0 }
+}
+
+.history label { flex-wrap: wrap }
+.history select { flex: auto; height: auto; white-space: normal }
+
 /* A day's number is a name, and may have a note after it. */
 .history :is(th, td):first-child { text-align: start }
 
@@ -129,9 +160,9 @@ button.primary {
 .history [aria-current="true"] { font-weight: bold; text-decoration: none }
 
 .next { display: flex; flex-wrap: wrap; align-items: center; gap: 0.75rem; overflow-wrap: anywhere }
-.next button { min-height: 3rem; font-size: 1.1rem }
+.next button { min-height: 3rem; padding-block: 0.4rem; font-size: 1.1rem }
 .next .remove { color: var(--muted-foreground); font-size: 1rem }
 
-@media (max-width: 640px) {
+@media (max-width: 40em) {
   .next button { width: 100% }
 }

@@ -51,9 +51,10 @@ MEASURE = (Path(__file__).parent / "page" / "measure.js").read_text()
 class Browser:
     """One tab of a headless Chromium, which is told what to do through a pipe."""
 
-    def __init__(self, profile):
+    def __init__(self, profile, font_size):
         program = os.environ.get("CHROME") or os.environ.get("CHROME_PATH") or shutil.which("chromium")
-        flags = ["--headless", "--remote-debugging-pipe", f"--user-data-dir={profile}"]
+        flags = ["--headless", "--remote-debugging-pipe", f"--user-data-dir={profile}",
+                 f"--blink-settings=defaultFontSize={font_size}"]
         if os.getuid() == 0:
             flags.append("--no-sandbox")  # Chromium won't start as root otherwise.
         self.process = subprocess.Popen(
@@ -97,7 +98,6 @@ class Player:
         self.faults = []
         browser.send("Page.enable")
         browser.send("Page.addScriptToEvaluateOnNewDocument", source=MEASURE)
-        browser.send("Page.setFontSizes", fontSizes={"standard": font_size})
         browser.send("Emulation.setEmulatedMedia", features=[{"name": "prefers-reduced-motion", "value": "reduce"}])
         self.resize(NARROWEST[font_size])
         self.visit("/")
@@ -135,8 +135,9 @@ class Player:
         where = f"{screen}, at size {self.font_size} in {self.window[0]} by {self.window[1]}"
         self.faults += [f"{where}: {fault}" for fault in self.browser.run(script)]
         if folder := os.environ.get("PICTURES"):
-            size = self.browser.send("Page.getLayoutMetrics")["cssContentSize"]
-            picture = self.browser.send("Page.captureScreenshot", captureBeyondViewport=True, clip={**size, "scale": 1})
+            page = self.browser.send("Page.getLayoutMetrics")["cssContentSize"]
+            clip = {**page, "width": self.window[0], "scale": 1}
+            picture = self.browser.send("Page.captureScreenshot", captureBeyondViewport=True, clip=clip)
             Path(folder, f"{where}.png").write_bytes(base64.b64decode(picture["data"]))
 
     def check(self, screen):
@@ -201,7 +202,7 @@ class QuietHandler(http.server.SimpleHTTPRequestHandler):
 
 def faults_at(site, font_size):
     with tempfile.TemporaryDirectory(ignore_cleanup_errors=True) as profile:
-        browser = Browser(profile)
+        browser = Browser(profile, font_size)
         try:
             return Player(browser, site, font_size).play()
         finally:

@@ -11,7 +11,7 @@
 
 .prompt {
   min-height: 9.25rem;
-  padding: 1.5rem 1rem 0;
+  padding: 1.5rem var(--gutter) 0;
 }
 
 .speech {
@@ -22,12 +22,16 @@
 
 .speech b { color: var(--high) }
 
-.row { flex-wrap: nowrap }
+.question, form, .row { width: 100% }
 
-.question button { min-width: 8rem }
+.row { justify-content: center }
+
+.question button { flex: auto; max-width: 8rem }
 
 input {
-  width: 7.5rem;
+  flex: 1 1 5.5rem;
+  min-width: 0;
+  max-width: 7.5rem;
   height: 3rem;
   font-size: 1.4rem;
   text-align: center;

@@ -1,5 +1,6 @@
 .prices {
   display: flex;
+  flex-wrap: wrap;
   align-items: center;
   justify-content: space-evenly;
   gap: 1.25rem;

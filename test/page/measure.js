@@ -86,6 +86,20 @@ function collides(one, other) {
     && Math.min(one.box.right, other.box.right) - Math.max(one.box.left, other.box.left) > slack;
 }
 
+// A select's words can't be measured where they are, so a copy is given the room that it asks for.
+function isAbridged(select) {
+  const copy = select.cloneNode(true);
+  if (getComputedStyle(select).whiteSpace === "normal") {
+    const words = [...select.options].flatMap(option => option.text.split(" "));
+    copy.replaceChildren(...words.map(word => new Option(word)));
+  }
+  copy.style.cssText = "position: absolute; width: min-content; max-width: none";
+  select.after(copy);
+  const needed = copy.offsetWidth;
+  copy.remove();
+  return needed > select.offsetWidth + slack;
+}
+
 async function misfits() {
   await settle();
   const all = pieces();
@@ -99,7 +113,10 @@ async function misfits() {
     .filter(([found]) => found.length > 0)
     .map(([found, fault]) => `${fault}: ${JSON.stringify(found.slice(0, 6).map(piece => piece.name))}`);
 
-  for (const element of document.querySelectorAll("html, input")) {
+  for (const select of [...document.querySelectorAll("select")].filter(isOnShow)) {
+    if (isAbridged(select)) faults.push(`a choice of "${select.ariaLabel}" is cut off`);
+  }
+  for (const element of document.querySelectorAll("html, input, dialog, .data-table")) {
     if (element.scrollWidth > element.clientWidth) faults.push(`the ${element.localName} scrolls sideways`);
   }
   return faults;

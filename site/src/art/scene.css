@@ -30,9 +30,9 @@
   .shout { animation: burst 0.35s cubic-bezier(0.3, 1.8, 0.5, 1) }
 }
 
-/* A short window loses the arches before it loses the desk. */
+/* A short window loses the arches before it loses the desk, but never the goods. */
 @media (min-width: 641px) and (min-height: 561px) {
-  .scene { max-height: calc(100dvh - 16rem) }
+  .scene { max-height: max(100dvh - 16rem, 19rem) }
 }
 
 /* A phone shows part of the picture, and turns from the cart to the troll. */

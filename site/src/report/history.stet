@@ -50,12 +50,12 @@ pub view History(days: [Shift], shown: Int, on.pick: Int) {
   live score = record.score_of(days)
   live rows = List.filled_by(days.size, at => row_of(at, days[at], @pairs_by_day[at]))
   live columns = [
-    data_table.column("number", "Day", width: 190),
-    data_table.column("glimpse", "Glimpse", width: 104),
-    data_table.column("pairs", "Pairs", width: 80),
-    data_table.column("gain", "Coins", width: 84),
-    data_table.column("pull", "Pull", width: 140),
-    data_table.column("miss", "Miss", width: 80),
+    data_table.column("number", "Day"),
+    data_table.column("glimpse", "Glimpse"),
+    data_table.column("pairs", "Pairs"),
+    data_table.column("gain", "Coins"),
+    data_table.column("pull", "Pull"),
+    data_table.column("miss", "Miss"),
   ]
   live table = data_table.table(
     @rows,

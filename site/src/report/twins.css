@@ -1,11 +1,12 @@
 header, .heading {
   display: flex;
+  flex-wrap: wrap;
   align-items: start;
   justify-content: space-between;
   gap: 0.5rem 1rem;
 }
 
-header { flex-wrap: wrap; align-items: center; margin-bottom: 1rem }
+header { align-items: center; margin-bottom: 1rem }
 
 h3 { margin: 0; font-size: 1.5rem }
 
@@ -31,7 +32,7 @@ ol {
 
 .heading { grid-column: 1 / -1 }
 
-h4 { margin: 0; font-size: 1.2rem }
+h4 { flex: 1 1 7rem; margin: 0; font-size: 1.2rem }
 
 small { display: block; font-size: 0.95rem; font-weight: normal }
 
@@ -55,7 +56,7 @@ figcaption { display: grid; margin-top: 0.3rem; color: inherit; font-size: 1rem;
 .high b { color: var(--high) }
 
 @media (max-width: 640px) {
-  .twins { gap: 0.5rem; padding: 0.75rem }
+  .twins { gap: 0.5rem; padding: 0.75rem calc(0.75 * var(--gutter)) }
   h4 { font-size: 1.05rem }
   figcaption, small, .gain { font-size: 0.85rem }
 }

@@ -49,8 +49,12 @@ dd { margin: 0; font-size: 2rem; font-weight: bold; line-height: 1.1 }
 
 .working { margin: 0; color: var(--muted-foreground); font-size: 0.95rem }
 
-@media (max-width: 640px) {
+@media (max-width: 40em) {
   .verdict { grid-template-columns: 100%; padding-block: 1.25rem }
   svg { max-width: 11rem }
   .totals { grid-template-columns: 1fr 1fr }
+}
+
+@media (max-width: 16em) {
+  .totals { grid-template-columns: 100% }
 }
