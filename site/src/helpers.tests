@@ -41,6 +41,11 @@ pub fn close_early(tab: BrowserTab) {
   tab.click("Close the bridge")
 }
 
+pub fn remove_shown(tab: BrowserTab) {
+  tab.click("Remove this day")
+  tab.click("Remove it")
+}
+
 pub fn progress(tab: BrowserTab) -> Text { tab.texts(css(".progress")).join("") }
 
 // The estimates that rules/ledger.tests adds up by hand.
@@ -76,6 +81,13 @@ pub fn saved_day(
     + `],"is_closed":`
     + "{is_closed}}"
 }
+
+pub const day_a = saved_day(77, day_77)
+pub const day_b = saved_day(1, day_one)
+pub const day_m = saved_day(77, market_77, kind: :market)
+
+pub const ledger_a = "The troll gained 128 coins merely by speaking first."
+pub const ledger_b = "The troll gained 112 coins merely by speaking first."
 
 pub fn saved_diary(days: [Text]) -> Text { `{"days":[` + days.join(",") + `],"removed":[]}` }
 

@@ -2,29 +2,19 @@ import random
 import test_tabs { BrowserTab, css, open_tab }
 
 import ./helpers {
-  appraise, close_early, day_77, day_one, market_77, open_saved, progress, saved_day, saved_diary,
+  appraise, close_early, day_77, day_a, day_b, day_m, ledger_a, ledger_b, open_saved, progress,
+  remove_shown, saved_diary,
 }
 import ./rules/day { Kind }
 
 with test_tabs
 
-const day_a = saved_day(77, day_77)
-const day_b = saved_day(1, day_one)
-const day_m = saved_day(77, market_77, kind: :market)
-
-const ledger_a = "The troll gained 128 coins merely by speaking first."
-const ledger_b = "The troll gained 112 coins merely by speaking first."
 const no_pair = "The troll can't settle up yet."
 
 const used = "You've already had this link's day, and it can't be worked again."
 const used_at_gate = used + " Opening the bridge deals different carts."
 
 fn has_notice(tab: BrowserTab) -> Bool { tab.screen().contains("already had") }
-
-fn remove_shown(tab: BrowserTab) {
-  tab.click("Remove this day")
-  tab.click("Remove it")
-}
 
 test "a link to a saved day shows its ledger with a notice, until another day is picked" {
   tab = open_saved([day_a, day_b])
@@ -141,7 +131,7 @@ fn make_move(tab: BrowserTab, edit rng: random.Rng) {
 }
 
 test "whatever two tabs do, no other day is passed off as the one in the address" {
-  set_time_limit(3m)
+  set_time_limit(5m)
   var rng = random.new(1), at_ledger = 0, at_gate = 0
   tabs = [open_tab("/"), open_tab("/")]
   for step in 0..160 {

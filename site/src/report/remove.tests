@@ -2,17 +2,11 @@ import random
 import test_tabs { BrowserTab, css, open_tab }
 
 import ../helpers {
-  appraise, close_early, day_77, day_one, market_77, open_saved, progress, saved_day, saved_diary,
+  appraise, close_early, day_77, day_a, day_b, day_m, day_one, ledger_a, ledger_b, market_77,
+  open_saved, progress, remove_shown, saved_day, saved_diary,
 }
 
 with test_tabs
-
-const day_a = saved_day(77, day_77)
-const day_b = saved_day(1, day_one)
-const day_m = saved_day(77, market_77, kind: :market)
-
-const ledger_a = "The troll gained 128 coins merely by speaking first."
-const ledger_b = "The troll gained 112 coins merely by speaking first."
 
 fn work(tab: BrowserTab, link: Str, estimates: [Int]) {
   tab.visit("/?{link}")
@@ -24,11 +18,6 @@ fn work(tab: BrowserTab, link: Str, estimates: [Int]) {
 fn ask_about(tab: BrowserTab, day_name: Str) {
   tab.click(day_name)
   tab.click("Remove this day")
-}
-
-fn remove_shown(tab: BrowserTab) {
-  tab.click("Remove this day")
-  tab.click("Remove it")
 }
 
 fn is_asking(tab: BrowserTab) -> Bool { tab.is_visible("Remove this day?") }
