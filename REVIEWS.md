@@ -1,5 +1,7 @@
 # Reviews
 
+Each is of the commit that it names. Both bugs below have since been fixed, and README.md has the owner's answers to the questions.
+
 ## 2027-01-09, at 156b84a
 
 One small bug, which takes two tabs and loses nothing. No wrong figure was found.
