@@ -37,8 +37,8 @@ def day(kind, seed, estimates, is_closed=True):
     return {"kind": kind, "seed": seed, "glimpse": "glance", "answers": answers, "is_closed": is_closed}
 
 
-DAY_A = day("ordinary", 77, [100, 125, 110, 120, 100, 105, 95, 105, 125, 120, 118, 85])
-DAY_M = day("market", 77, [83, 68, 138, 130, 115, 122, 83, 138, 115, 122, 68, 130])
+DAY_77 = day("ordinary", 77, [100, 125, 110, 120, 100, 105, 95, 105, 125, 120, 118, 85])
+MARKET_77 = day("market", 77, [83, 68, 138, 130, 115, 122, 83, 138, 115, 122, 68, 130])
 # These have the widest figures, and the longest notes and results.
 AWKWARD = [
     day("ordinary", 1, [100, 100]),
@@ -156,11 +156,11 @@ class Player:
     def play(self):
         self.open([], "/?day=77")
         self.check("an invitation")
-        self.open([DAY_A])
+        self.open([DAY_77])
         self.check("a ledger")
         self.press("Work another day", then=".kinds")
         self.check("the choice of day")
-        self.open([DAY_A, DAY_M])
+        self.open([DAY_77, MARKET_77])
         self.check("a market day's ledger")
         self.open(AWKWARD, "/?market=77")
         self.check("a lost day's ledger, from its link")
@@ -172,12 +172,12 @@ class Player:
         self.check("a ledger with no pair")
         self.press("Remove this day", then="dialog[open]")
         self.check("the question about removing")
-        self.open([DAY_A], "/?day=1", removed=[{"kind": "ordinary", "seed": 1}])
+        self.open([DAY_77], "/?day=1", removed=[{"kind": "ordinary", "seed": 1}])
         self.check("a removed day's link")
         self.open("garbled", "/?market=77")
         self.check("a lost diary")
 
-        today = {**DAY_M, "answers": DAY_M["answers"][:11], "is_closed": False}
+        today = {**MARKET_77, "answers": MARKET_77["answers"][:11], "is_closed": False}
         self.open([today])
         self.wait_for(".prompt button")
         self.check("a covered cart")

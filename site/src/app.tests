@@ -1,8 +1,8 @@
 import test_tabs { BrowserTab, css, open_tab, wait }
 
 import ./helpers {
-  appraise, day_one, goods_shown, lift_tarp, open_diary, progress, start_day, wait_for_question,
-  write_down,
+  appraise, day_1_estimates, goods_shown, lift_tarp, open_day_1_ledger, open_repeats_of_day_1,
+  progress, start_day_1, wait_for_question, write_down,
 }
 import ./rules/load { Good, market_loads, ordinary_loads }
 
@@ -52,7 +52,7 @@ test "a twin gets the same glimpse after a reload, and the next day offers it ag
   tab = open_tab("/?day=1")
   tab.click("A glance 2s")
   tab.click("Open the bridge")
-  appraise(tab, day_one[..8])
+  appraise(tab, day_1_estimates[..8])
   tab.reload()
   lift_tarp(tab)
   wait(1900ms)
@@ -66,7 +66,7 @@ test "a twin gets the same glimpse after a reload, and the next day offers it ag
 }
 
 test "a reload keeps the answers, and starts the present cart again" {
-  tab = start_day()
+  tab = start_day_1()
   appraise(tab, [100, 110])
   wait_for_question(tab)
   tab.reload()
@@ -76,7 +76,7 @@ test "a reload keeps the answers, and starts the present cart again" {
 }
 
 test "when two tabs are at the same cart, one answer moves them both on" {
-  first = start_day()
+  first = start_day_1()
   second = open_tab("/")
   wait_for_question(second)
   second.click("Less")
@@ -125,7 +125,7 @@ test "on a phone, either way up, the whole load is in view and nothing overflows
     expect 0.0 <= box.y and box.y + box.height <= F64(height)
   }
 
-  ledger = open_diary([day_one, day_one])
+  ledger = open_repeats_of_day_1([day_1_estimates, day_1_estimates])
   ledger.resize(width, height)
   expect not ledger.overflows_horizontally(css("html"))
 }
@@ -140,7 +140,7 @@ test "on a small phone that's on its side, lifting the tarp shows the load" {
 }
 
 test "clicking about at random breaks nothing" {
-  tab = open_diary([day_one])
+  tab = open_day_1_ledger(day_1_estimates)
   tab.run_random_steps(60)
 }
 
@@ -177,7 +177,7 @@ fn shelves_shown(tab: BrowserTab, cart: Str) -> Text {
   places.chunks(7).map(shelf => shelf.join("")).join(" ")
 }
 
-// The other tests play day 1, and the rules' own tests don't run as JavaScript.
+// The rules' own tests don't run as JavaScript, so this pins a whole deal as the page draws it.
 test "a link's day has its own carts at the bridge, and in the ledger" {
   set_time_limit(2m)
   tab = open_tab("/?day=4294967295")
@@ -188,7 +188,7 @@ test "a link's day has its own carts at the bridge, and in the ledger" {
     wait(6s)
     expect "{shelves} {tab.texts(css("#question b")).join("")}" == expected
     tab.click("More")
-    write_down(tab, "{day_one[turn]}")
+    write_down(tab, "{day_1_estimates[turn]}")
   }
 
   for at, (low, high) in [(0, 7), (6, 1), (2, 8), (11, 3), (10, 4), (5, 9)] {

@@ -1,18 +1,18 @@
 import test_tabs { BoundingBox, BrowserTab, css, role, wait }
 
 import ./helpers {
-  appraise, goods_shown, lift_tarp, progress, start_day, wait_for_question, write_down,
+  appraise, goods_shown, lift_tarp, progress, start_day_1, wait_for_question, write_down,
 }
 
 with test_tabs
 
 test "the prices are on show" {
-  expect start_day().texts(css(".prices li"))
+  expect start_day_1().texts(css(".prices li"))
     == ["cheese 3 coins", "goose 7 coins", "barrel 12 coins"]
 }
 
 test "the goods show for four seconds, and only when the tarp is lifted" {
-  tab = start_day()
+  tab = start_day_1()
   wait(1m)
   expect goods_shown(tab) == [0, 0, 0]
   tab.click("Lift the tarp")
@@ -37,7 +37,7 @@ fn holds(outer: BoundingBox, inner: BoundingBox) -> Bool {
 test "in a window of any shape, every good is in view for the glimpse, and then the question" {
   set_time_limit(2m)
   width = each(320, 480, 640, 641, 1280)
-  tab = start_day()
+  tab = start_day_1()
   for height in [256, 360, 560, 561, 800] {
     window = BoundingBox { x: 0.0, y: 0.0, width: F64(width), height: F64(height) }
     tab.resize(width, height)
@@ -59,7 +59,7 @@ fn under_pointer(tab: BrowserTab) -> Text {
 }
 
 test "at each cart, the wheel, the shout and the question agree, and the goods are the day's" {
-  tab = start_day()
+  tab = start_day_1()
   worths = [130, 96, 112, 118, 115, 99, 112, 118, 130, 96, 99, 115]
   for turn, number in [44, 163, 58, 169, 37, 142, 148, 31, 156, 26, 52, 174] {
     expect progress(tab) == "Cart {turn + 1} of 12"
@@ -81,7 +81,7 @@ test "at each cart, the wheel, the shout and the question agree, and the goods a
 }
 
 test "a cart can be appraised by keyboard, and spare presses of Enter do nothing" {
-  tab = start_day()
+  tab = start_day_1()
   wait(2s)
   tab.press("enter")
   wait(6s)
@@ -98,7 +98,7 @@ test "a cart can be appraised by keyboard, and spare presses of Enter do nothing
 }
 
 test "an estimate that isn't a number of coins is refused, and can be mended" {
-  tab = start_day()
+  tab = start_day_1()
   wait_for_question(tab)
   tab.click("More")
   write_down(tab, each("", "lots", "9.5", "-4", "900"))
@@ -110,7 +110,7 @@ test "an estimate that isn't a number of coins is refused, and can be mended" {
 }
 
 test "pressing Enter too soon doesn't show a second number to sway the estimate" {
-  tab = start_day()
+  tab = start_day_1()
   wait_for_question(tab)
   tab.click("More")
   tab.press("enter")
@@ -128,7 +128,7 @@ fn digits_in(texts: [Text]) -> Text {
 
 test "the troll's is the only number that's put to the player, whatever they type" {
   number = each(-1, 0, 100, 252, 253, 1000)
-  tab = start_day()
+  tab = start_day_1()
   wait_for_question(tab)
   expect digits_in(tab.texts(css(".prompt"))) == "44"
   tab.click("Less")
@@ -140,7 +140,7 @@ test "the troll's is the only number that's put to the player, whatever they typ
 }
 
 test "a glimpse that's cut short by leaving the tab is offered again" {
-  tab = start_day()
+  tab = start_day_1()
   appraise(tab, [100])
   lift_tarp(tab)
   tab.hide()
@@ -152,7 +152,7 @@ test "a glimpse that's cut short by leaving the tab is offered again" {
 }
 
 test "so is one that's cut short by a dialog" {
-  tab = start_day()
+  tab = start_day_1()
   lift_tarp(tab)
   tab.click("Close early")
   wait(1m)
@@ -162,7 +162,7 @@ test "so is one that's cut short by a dialog" {
 }
 
 test "the arrow keys answer wherever the focus is, but not from under a dialog" {
-  tab = start_day()
+  tab = start_day_1()
   wait_for_question(tab)
   tab.click("Close early")
   tab.press("up")

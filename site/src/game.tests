@@ -2,8 +2,8 @@ import random
 import test_tabs { BrowserTab, css, open_tab }
 
 import ./helpers {
-  appraise, day_one, open_saved, progress, saved_day, saved_diary, start_day, wait_for_question,
-  write_down,
+  appraise, day_1_estimates, open_saved, progress, saved_day, saved_diary, start_day_1,
+  wait_for_question, write_down,
 }
 
 with test_tabs
@@ -24,7 +24,7 @@ test "an answer is saved with its own day and cart" {
 }
 
 test "a late answer from a tab that slept doesn't land on the next cart" {
-  tab = start_day()
+  tab = start_day_1()
   wait_for_question(tab)
   tab.click("Less")
   latest = [saved_day(1, [100], is_closed: false)]
@@ -34,7 +34,7 @@ test "a late answer from a tab that slept doesn't land on the next cart" {
 }
 
 test "nor does it land on the same cart of the next day" {
-  tab = start_day()
+  tab = start_day_1()
   wait_for_question(tab)
   tab.click("Less")
   latest = [saved_day(1, []), saved_day(2, [], is_closed: false)]
@@ -44,7 +44,7 @@ test "nor does it land on the same cart of the next day" {
 }
 
 test "a yes to closing one day doesn't close the next, which another tab has begun" {
-  tab = start_day()
+  tab = start_day_1()
   tab.click("Close early")
   latest = [saved_day(1, []), saved_day(2, [100], is_closed: false)]
   tab.store(:local, "diary", saved_diary(latest), is_heard: each(true, false))
@@ -53,7 +53,7 @@ test "a yes to closing one day doesn't close the next, which another tab has beg
 }
 
 test "nor does an answer or a yes land on the market day of the same number" {
-  tab = start_day()
+  tab = start_day_1()
   wait_for_question(tab)
   tab.click("Less")
   latest = [saved_day(1, []), saved_day(1, [], is_closed: false, kind: :market)]
@@ -82,7 +82,7 @@ test "opening the bridge in a tab that slept joins the day that's under way" {
 
 test "a link's day that another tab has played meanwhile isn't dealt again" {
   tab = open_tab("/?day=1")
-  latest = [saved_day(1, day_one)]
+  latest = [saved_day(1, day_1_estimates)]
   save_unheard(tab, latest)
   tab.click("Open the bridge")
   expect has_saved(tab, latest)
@@ -105,7 +105,7 @@ test "a day ends at its ledger, though the diary was cleared at the first screen
   tab.click("New day")
   tab.store(:local, "diary", none)
   tab.click("Open the bridge")
-  appraise(tab, day_one)
+  appraise(tab, day_1_estimates)
   expect tab.count(css(".twins")) == 6
 }
 
@@ -160,7 +160,7 @@ const notice = "Your saved days couldn't be read. "
   + "Opening the bridge starts a new diary, and the old one is set aside in this browser."
 
 test "the first screen owns up to a diary that can't be read, until a new day has begun" {
-  broken = [saved_day(1, day_one), saved_day(2, [253])]
+  broken = [saved_day(1, day_1_estimates), saved_day(2, [253])]
   tab = open_saved(broken)
   expect tab.is_visible(notice)
   tab.reload()
@@ -204,7 +204,7 @@ test "a new player sees no notice, and nor does one whose diary is sound" {
 }
 
 test "a diary with no list of days isn't taken for an empty one" {
-  damaged = saved_diary([saved_day(1, day_one)]).replace("days", "ays")
+  damaged = saved_diary([saved_day(1, day_1_estimates)]).replace("days", "ays")
   tab = open_tab("/")
   tab.store(:local, "diary", damaged)
   tab.reload()
@@ -234,11 +234,11 @@ test "a day that's begun in one tab takes the notice from another" {
 }
 
 test "a tab that read the diary before it was damaged keeps its days, and has no notice" {
-  tab = open_saved([saved_day(1, day_one)])
+  tab = open_saved([saved_day(1, day_1_estimates)])
   tab.visit("/?day=2")
   tab.store(:local, "diary", "damaged")
   expect not tab.is_visible(notice)
   tab.click("Open the bridge")
-  expect has_saved(tab, [saved_day(1, day_one), saved_day(2, [], is_closed: false)])
+  expect has_saved(tab, [saved_day(1, day_1_estimates), saved_day(2, [], is_closed: false)])
   expect tab.stored(:local, "diary.unread") == "damaged"
 }

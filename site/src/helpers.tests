@@ -3,7 +3,7 @@ import test_tabs { BrowserTab, css, open_tab, wait }
 import ./rules/day { Kind }
 
 // Opens day 1, whose carts are listed in rules/day.tests.
-pub fn start_day() -> BrowserTab {
+pub fn start_day_1() -> BrowserTab {
   tab = open_tab("/?day=1")
   tab.click("Open the bridge")
   tab
@@ -48,17 +48,17 @@ pub fn remove_shown(tab: BrowserTab) {
 
 pub fn progress(tab: BrowserTab) -> Text { tab.texts(css(".progress")).join("") }
 
-// The estimates that rules/ledger.tests adds up by hand.
-pub const day_one = [100, 110, 95, 130, 90, 105, 120, 101, 135, 80, 112, 90]
+// Estimates for day 1 that gain the troll 112 coins. rules/ledger.tests adds them up by hand.
+pub const day_1_estimates = [100, 110, 95, 130, 90, 105, 120, 101, 135, 80, 112, 90]
 
 // Estimates for day 77 that gain the troll 128 coins, and miss by 11.
-pub const day_77 = [100, 125, 110, 120, 100, 105, 95, 105, 125, 120, 118, 85]
+pub const day_77_estimates = [100, 125, 110, 120, 100, 105, 95, 105, 125, 120, 118, 85]
 
 // The true worths of market day 77's carts.
-pub const market_77 = [83, 68, 138, 130, 115, 122, 83, 138, 115, 122, 68, 130]
+pub const market_77_worths = [83, 68, 138, 130, 115, 122, 83, 138, 115, 122, 68, 130]
 
 pub fn market_77_off_by(slips: [Int]) -> List<Int> {
-  List.filled_by(slips.size, turn => market_77[turn] + slips[turn])
+  List.filled_by(slips.size, turn => market_77_worths[turn] + slips[turn])
 }
 
 // A player who pays the troll no heed, and is more generous in the afternoon.
@@ -82,12 +82,13 @@ pub fn saved_day(
     + "{is_closed}}"
 }
 
-pub const day_a = saved_day(77, day_77)
-pub const day_b = saved_day(1, day_one)
-pub const day_m = saved_day(77, market_77, kind: :market)
+// The three days above, each worked to sundown. The market day is won.
+pub const saved_day_77 = saved_day(77, day_77_estimates)
+pub const saved_day_1 = saved_day(1, day_1_estimates)
+pub const saved_market_77 = saved_day(77, market_77_worths, kind: :market)
 
-pub const ledger_a = "The troll gained 128 coins merely by speaking first."
-pub const ledger_b = "The troll gained 112 coins merely by speaking first."
+pub const day_77_headline = "The troll gained 128 coins merely by speaking first."
+pub const day_1_headline = "The troll gained 112 coins merely by speaking first."
 
 pub fn saved_diary(days: [Text]) -> Text { `{"days":[` + days.join(",") + `],"removed":[]}` }
 
@@ -98,9 +99,11 @@ pub fn open_saved(days: [Text]) -> BrowserTab {
   tab
 }
 
-// Opens the page on a diary whose days are all day 1, each closed after its own estimates.
-pub fn open_diary(days: [List<Int>]) -> BrowserTab {
+// Opens the ledger of day 1, which was closed after these estimates.
+pub fn open_day_1_ledger(estimates: [Int]) -> BrowserTab { open_saved([saved_day(1, estimates)]) }
+
+// Opens a diary that has day 1 again and again, each time closed after its own estimates. The game
+// no longer deals a day twice, but an old diary may repeat one, and it still has to open.
+pub fn open_repeats_of_day_1(days: [List<Int>]) -> BrowserTab {
   open_saved(days.map(estimates => saved_day(1, estimates)))
 }
-
-pub fn open_ledger(estimates: [Int]) -> BrowserTab { open_diary([estimates]) }

@@ -2,8 +2,8 @@ import random
 import test_tabs { BrowserTab, css, open_tab }
 
 import ./helpers {
-  appraise, close_early, day_77, day_a, day_b, day_m, ledger_a, ledger_b, open_saved, progress,
-  remove_shown, saved_diary,
+  appraise, close_early, day_77_estimates, saved_day_77, saved_day_1, saved_market_77,
+  day_77_headline, day_1_headline, open_saved, progress, remove_shown, saved_diary,
 }
 import ./rules/day { Kind }
 
@@ -17,23 +17,23 @@ const used_at_gate = used + " Opening the bridge deals different carts."
 fn has_notice(tab: BrowserTab) -> Bool { tab.screen().contains("already had") }
 
 test "a link to a saved day shows its ledger with a notice, until another day is picked" {
-  tab = open_saved([day_a, day_b])
+  tab = open_saved([saved_day_77, saved_day_1])
   tab.visit("/?day=77")
-  expect tab.is_visible(ledger_a) and tab.is_visible(used)
+  expect tab.is_visible(day_77_headline) and tab.is_visible(used)
   expect tab.texts(css(".history td button")) == ["Day 2", "Day 1"]
   tab.click("Day 1")
-  expect tab.is_visible(ledger_a) and tab.is_visible(used)
+  expect tab.is_visible(day_77_headline) and tab.is_visible(used)
   tab.click("Day 2")
-  expect tab.is_visible(ledger_b) and not has_notice(tab)
+  expect tab.is_visible(day_1_headline) and not has_notice(tab)
   tab.click("Day 1")
-  expect tab.is_visible(ledger_a) and not has_notice(tab)
+  expect tab.is_visible(day_77_headline) and not has_notice(tab)
   tab.visit("/?market=77")
   expect tab.count(css(".invitation")) == 1 and not has_notice(tab)
 }
 
 test "a link to a removed day shows the first screen, and says that the carts will differ" {
-  others: List<Text> = each([], [day_a])
-  tab = open_saved(others + [day_m])
+  others: List<Text> = each([], [saved_day_77])
+  tab = open_saved(others + [saved_market_77])
   remove_shown(tab)
   tab.visit("/?market=77")
   expect tab.is_visible(used_at_gate) and tab.count(css(".invitation")) == 0
@@ -48,9 +48,9 @@ test "a link's day has no notice when it's just been worked, and a day under way
   set_time_limit(2m)
   tab = open_tab("/?day=77")
   tab.click("Open the bridge")
-  appraise(tab, day_77)
+  appraise(tab, day_77_estimates)
   tab.reload()
-  expect tab.is_visible(ledger_a) and not has_notice(tab)
+  expect tab.is_visible(day_77_headline) and not has_notice(tab)
   tab.click("Work another day")
   tab.click("Open the bridge")
   appraise(tab, [100, 100, 100])
@@ -64,28 +64,28 @@ test "a link's day has no notice when it's just been worked, and a day under way
 }
 
 test "removing the link's day takes the notice away" {
-  tab = open_saved([day_a, day_b])
+  tab = open_saved([saved_day_77, saved_day_1])
   tab.visit("/?day=77")
   remove_shown(tab)
-  expect tab.is_visible(ledger_b) and not has_notice(tab)
+  expect tab.is_visible(day_1_headline) and not has_notice(tab)
 }
 
 test "the notice follows the player to the first screen, and never to another day's ledger" {
-  tab = open_saved([day_a, day_b])
+  tab = open_saved([saved_day_77, saved_day_1])
   tab.visit("/?day=77")
   tab.click("Work another day")
   expect tab.is_visible(used_at_gate)
   tab.click("Back to the ledger")
-  expect tab.is_visible(ledger_a) and tab.is_visible(used)
+  expect tab.is_visible(day_77_headline) and tab.is_visible(used)
   remove_shown(tab)
   tab.visit("/?day=77")
   expect tab.is_visible(used_at_gate)
   tab.click("Back to the ledger")
-  expect tab.is_visible(ledger_b) and not has_notice(tab) and tab.address() == "/"
+  expect tab.is_visible(day_1_headline) and not has_notice(tab) and tab.address() == "/"
 }
 
 test "in a small window, the notice has the focus and is in view" {
-  tab = open_saved([day_a, day_m, day_b])
+  tab = open_saved([saved_day_77, saved_market_77, saved_day_1])
   remove_shown(tab)
   tab.resize(240, 427)
   for (link, notice) in [("day=77", used), ("market=77", used), ("day=1", used_at_gate)] {
@@ -97,14 +97,14 @@ test "in a small window, the notice has the focus and is in view" {
 
 test "a tab that slept at an invitation owns up to a day that's been had meanwhile" {
   (latest, notice) = each(
-    (saved_diary([day_a, day_b]), used),
-    (saved_diary([day_b]).replace("[]", `[{"kind":"ordinary","seed":77}]`), used_at_gate),
+    (saved_diary([saved_day_77, saved_day_1]), used),
+    (saved_diary([saved_day_1]).replace("[]", `[{"kind":"ordinary","seed":77}]`), used_at_gate),
   )
   tab = open_tab("/?day=77")
   is_heard = each(true, false)
   tab.store(:local, "diary", latest, is_heard: is_heard)
   if not is_heard { tab.click("Open the bridge") }
-  expect tab.is_visible(notice) and tab.is_visible(ledger_a) == (notice == used)
+  expect tab.is_visible(notice) and tab.is_visible(day_77_headline) == (notice == used)
   expect tab.stored(:local, "diary") == latest
 }
 
@@ -135,7 +135,10 @@ test "whatever two tabs do, no other day is passed off as the one in the address
   var rng = random.new(1), at_ledger = 0, at_gate = 0
   tabs = [open_tab("/"), open_tab("/")]
   for step in 0..160 {
-    if step % 20 == 0 { tabs[0].store(:local, "diary", saved_diary([day_a, day_m])) }
+    if step % 20 == 0 {
+      tabs[0].store(:local, "diary", saved_diary([saved_day_77, saved_market_77]))
+    }
+
     make_move(tabs[rng.below(2)], edit rng)
     for tab in tabs {
       is_used = links.any(link => address_of(link) == tab.address() and has_had(tab, link))

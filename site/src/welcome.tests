@@ -1,6 +1,8 @@
 import test_tabs { BrowserTab, css, open_tab }
 
-import ./helpers { appraise, close_early, day_77, day_one, market_77, open_saved, saved_day }
+import ./helpers {
+  appraise, close_early, day_77_estimates, day_1_estimates, market_77_worths, open_saved, saved_day,
+}
 
 with test_tabs
 
@@ -25,8 +27,11 @@ fn kind_dealt(tab: BrowserTab) -> Text {
 const rules = "On market day the loads vary more, and you win by being close and unmoved."
 
 test "until a day has a pair, there's no choice, and the next day is an ordinary one" {
-  days: List<Text> =
-    each([], [saved_day(77, day_77[..6])], [saved_day(77, market_77[..6], kind: :market)])
+  days: List<Text> = each(
+    [],
+    [saved_day(77, day_77_estimates[..6])],
+    [saved_day(77, market_77_worths[..6], kind: :market)],
+  )
   tab = open_saved(days)
   if not days.is_empty() { tab.click("Work another day") }
   expect kinds_offered(tab).is_empty() and not tab.screen().lower_ascii().contains("market")
@@ -36,7 +41,7 @@ test "until a day has a pair, there's no choice, and the next day is an ordinary
 test "a finished day brings the choice, and either kind can be begun" {
   tab = open_tab("/?day=77")
   tab.click("Open the bridge")
-  appraise(tab, day_77)
+  appraise(tab, day_77_estimates)
   tab.click("Work another day")
   expect kinds_offered(tab) == ["Ordinary day", "Market day"]
   expect kind_chosen(tab) == ["Ordinary day"] and tab.is_visible(rules)
@@ -54,14 +59,14 @@ test "a finished day brings the choice, and either kind can be begun" {
 }
 
 test "one pair of a market day is enough for the choice" {
-  tab = open_saved([saved_day(77, market_77[..7], kind: :market)])
+  tab = open_saved([saved_day(77, market_77_worths[..7], kind: :market)])
   tab.click("Work another day")
   expect kind_chosen(tab) == ["Market day"] and kind_dealt(tab) == "market"
 }
 
 test "while an invitation shows, its link decides the kind" {
   (last_played, linked) = each((Kind.market, "day"), (Kind.ordinary, "market"))
-  tab = open_saved([saved_day(77, day_one, kind: last_played)])
+  tab = open_saved([saved_day(77, day_1_estimates, kind: last_played)])
   tab.visit("/?{linked}=77")
   expect kinds_offered(tab).is_empty() and tab.is_visible(rules) == (linked == "market")
   expect kind_dealt(tab) == linked and tab.copied() == "https://page.test/?{linked}=77"
@@ -70,7 +75,7 @@ test "while an invitation shows, its link decides the kind" {
 }
 
 test "the choice fits a phone, and leaves the way on in view on a laptop" {
-  tab = open_saved([saved_day(77, day_77)])
+  tab = open_saved([saved_day(77, day_77_estimates)])
   tab.click("Work another day")
   for (width, height) in [(320, 600), (844, 390), (1280, 800)] {
     tab.resize(width, height)

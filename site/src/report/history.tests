@@ -2,13 +2,14 @@ import test_tabs { BrowserTab, css }
 
 import ../rules/day
 import ../helpers {
-  day_77, day_one, drifting, market_77, open_diary, open_ledger, open_saved, saved_day,
+  day_77_estimates, day_1_estimates, drifting, market_77_worths, open_repeats_of_day_1,
+  open_day_1_ledger, open_saved, saved_day,
 }
 
 with test_tabs
 
 test "each day has a row, and the overall pull weighs every pair alike" {
-  tab = open_diary([day_one, [100, 100], [100, 100, 120, 100, 100, 100, 100]])
+  tab = open_repeats_of_day_1([day_1_estimates, [100, 100], [100, 100, 120, 100, 100, 100, 100]])
   expect tab.texts(css(".history td")).filter(cell => not cell.is_empty()) == [
     "Day 3", "4s", "1", "−20", "−22% uneven", "10",
     "Day 2", "4s", "0", "0", "none", "none",
@@ -22,7 +23,7 @@ test "each day has a row, and the overall pull weighs every pair alike" {
 // The second day's carts are listed in app.tests. Its pairs are 6 and 1, and 0 and 7.
 test "each day is reckoned by its own carts, and the troll can be down overall" {
   contrary = saved_day(4_294_967_295, [250, 0, 100, 100, 100, 100, 200, 50])
-  tab = open_saved([saved_day(1, day_one), contrary])
+  tab = open_saved([saved_day(1, day_1_estimates), contrary])
   expect tab.texts(css(".history td")).filter(cell => not cell.is_empty()) == [
     "Day 2", "4s", "2", "−400", "−185%", "100",
     "Day 1", "4s", "6", "+112", "16%", "16",
@@ -48,9 +49,13 @@ fn pulls(tab: BrowserTab) -> List<Text> {
   tab.texts(css(".history td")).filter(cell => cell.contains("%"))
 }
 
+// Day 77 is repeated, as it may be in an old diary, so that the days differ only in where they
+// stop.
 test "uneven days sort among the others, by the pull's value" {
   stops = [11, 7, 10, 8, 9]
-  tab = open_saved([saved_day(1, day_one)] + stops.map(stop => saved_day(77, drifting[..stop])))
+  tab = open_saved(
+    [saved_day(1, day_1_estimates)] + stops.map(stop => saved_day(77, drifting[..stop]))
+  )
   rising: List<Text> = ["−16% uneven", "−14% uneven", "−6% uneven", "0%", "4% uneven", "16%"]
   tab.click("Pull")
   expect pulls(tab) == rising
@@ -64,7 +69,7 @@ fn misses(tab: BrowserTab) -> List<Text> {
 
 // As text, 112 would come before 16, and 8 after it.
 test "days sort by their miss, as a number" {
-  tab = open_diary([day_one, [100], [0; 7], [120; 7]])
+  tab = open_repeats_of_day_1([day_1_estimates, [100], [0; 7], [120; 7]])
   tab.click("Miss")
   expect misses(tab) == ["8", "16", "112", "none"]
   tab.click("Miss")
@@ -72,7 +77,7 @@ test "days sort by their miss, as a number" {
 }
 
 test "an earlier day's ledger can be read again" {
-  tab = open_diary([day_one, [100, 100]])
+  tab = open_repeats_of_day_1([day_1_estimates, [100, 100]])
   expect tab.is_visible("The troll can't settle up yet.")
   tab.click("Day 1")
   expect tab.is_visible("The troll gained 112 coins merely by speaking first.")
@@ -80,8 +85,8 @@ test "an earlier day's ledger can be read again" {
 }
 
 test "there's no table for a single day, or for days without a pair" {
-  expect open_ledger(day_one).count(css(".history")) == 0
-  expect open_diary([[], [100]]).count(css(".history")) == 0
+  expect open_day_1_ledger(day_1_estimates).count(css(".history")) == 0
+  expect open_repeats_of_day_1([[], [100]]).count(css(".history")) == 0
 }
 
 fn play_and_close(tab: BrowserTab, glimpse: Str) {
@@ -99,7 +104,7 @@ fn link_to(tab: BrowserTab, day_name: Str) -> Text {
 }
 
 test "each new day has carts, a glimpse and a link of its own" {
-  tab = open_ledger(day_one)
+  tab = open_day_1_ledger(day_1_estimates)
   play_and_close(tab, "A stare 8s")
   play_and_close(tab, "A glance 2s")
   expect tab.texts(css(".history td")).filter(cell => cell.ends_with("s")) == ["2s", "8s", "4s"]
@@ -117,7 +122,7 @@ const poor = "So luck is a poor explanation."
 const possible = "That doesn't rule luck out."
 
 test "two days together can rule luck out" {
-  days = [saved_day(77, day_77), saved_day(1, day_one)]
+  days = [saved_day(77, day_77_estimates), saved_day(1, day_1_estimates)]
 
   // Before there were market days, a day was saved with no kind.
   older = days.map(saved => saved.replace(`"kind":"ordinary",`, ""))
@@ -130,7 +135,9 @@ test "two days together can rule luck out" {
 
 test "the check is over the latest five days that have a pair, and the pull is over them all" {
   flat = [2, 3, 4].map(seed => saved_day(u32(seed), [100; 12]))
-  days = [saved_day(77, day_77), saved_day(1, day_one)] + flat + [saved_day(5, [100, 100])]
+  days = [saved_day(77, day_77_estimates), saved_day(1, day_1_estimates)]
+    + flat
+    + [saved_day(5, [100, 100])]
   expect luck_check(open_saved(days))
     == check_of("30 pairs", "1,048,576 of the 1,073,741,824", poor)
   tab = open_saved(days + [saved_day(6, [100; 12])])
@@ -139,9 +146,10 @@ test "the check is over the latest five days that have a pair, and the pull is o
 }
 
 test "a day that was closed early is one of the five, if it has a pair" {
-  short: List<Int> = day_one[..7]
-  expect luck_check(open_diary([short, []])) == check_of("1 pair", "1 of the 2", possible)
-  expect luck_check(open_diary([day_one, short, short, short, short, short]))
+  short: List<Int> = day_1_estimates[..7]
+  expect luck_check(open_repeats_of_day_1([short, []]))
+    == check_of("1 pair", "1 of the 2", possible)
+  expect luck_check(open_repeats_of_day_1([day_1_estimates, short, short, short, short, short]))
     == check_of("5 pairs", "1 of the 32", poor)
 }
 
@@ -174,12 +182,14 @@ test "a market day's row says how it went, and only the finished ones are counte
 }
 
 test "a day that's lost by leaning away from his numbers is marked as lost" {
-  leaning = saved_day(77, [16] + market_77[1..], kind: :market)
-  expect open_saved([saved_day(1, day_one), leaning]).texts(css(".history em")) == ["market, lost"]
+  leaning = saved_day(77, [16] + market_77_worths[1..], kind: :market)
+  expect open_saved([saved_day(1, day_1_estimates), leaning]).texts(css(".history em"))
+    == ["market, lost"]
 }
 
 test "there's no count of market days until one is finished, even if it's the only day" {
-  expect score(open_saved([saved_day(1, day_one), market_day(1, 11), market_day(2, 6)])).is_empty()
+  expect score(open_saved([saved_day(1, day_1_estimates), market_day(1, 11), market_day(2, 6)]))
+    .is_empty()
   tab = open_saved([market_day(1, 12, off_by: 13)])
   expect score(tab) == ["Market days won: 0 of 1."] and tab.count(css(".history")) == 0
 }

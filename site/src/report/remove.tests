@@ -2,8 +2,9 @@ import random
 import test_tabs { BrowserTab, css, open_tab }
 
 import ../helpers {
-  appraise, close_early, day_77, day_a, day_b, day_m, day_one, ledger_a, ledger_b, market_77,
-  open_saved, progress, remove_shown, saved_day, saved_diary,
+  appraise, close_early, day_77_estimates, saved_day_77, saved_day_1, saved_market_77,
+  day_1_estimates, day_77_headline, day_1_headline, market_77_worths, open_saved, progress,
+  remove_shown, saved_day, saved_diary,
 }
 
 with test_tabs
@@ -42,8 +43,8 @@ fn luck_check(tab: BrowserTab) -> List<Text> { tab.texts(css(".recent b")) }
 fn score(tab: BrowserTab) -> List<Text> { tab.texts(css(".score")) }
 
 fn open_spoiled() -> BrowserTab {
-  slipped = market_77[..7] + [13] + market_77[8..]
-  open_saved([day_a, saved_day(77, slipped, kind: :market), day_b])
+  slipped = market_77_worths[..7] + [13] + market_77_worths[8..]
+  open_saved([saved_day_77, saved_day(77, slipped, kind: :market), saved_day_1])
 }
 
 test "keeping a day, or dismissing the question, changes nothing" {
@@ -65,7 +66,7 @@ test "a removed day has no row and counts for nothing, after a reload too" {
   ask_about(tab, "Day 2")
   tab.click("Remove it")
   for _ in 0..2 {
-    expect tab.is_visible(ledger_b) and gains(tab) == ["Day 1: +128", "Day 2: +112"]
+    expect tab.is_visible(day_1_headline) and gains(tab) == ["Day 1: +128", "Day 2: +112"]
     expect has_overall(tab, "17%", 12) and luck_check(tab) == ["4 of the 4,096"]
     expect score(tab).is_empty()
     tab.reload()
@@ -73,7 +74,9 @@ test "a removed day has no row and counts for nothing, after a reload too" {
 }
 
 test "an earlier day comes back into the check for luck" {
-  tab = open_saved([day_a, day_b] + [2, 3, 4, 5].map(seed => saved_day(u32(seed), [100; 12])))
+  tab = open_saved(
+    [saved_day_77, saved_day_1] + [2, 3, 4, 5].map(seed => saved_day(u32(seed), [100; 12]))
+  )
   expect luck_check(tab) == ["67,108,864 of the 1,073,741,824"]
   expect tab.has_text(css(".recent"), "That doesn't rule luck out.")
   ask_about(tab, "Day 4")
@@ -85,13 +88,15 @@ test "an earlier day comes back into the check for luck" {
 }
 
 test "market days leave the record as they're removed" {
-  tab = open_saved([day_a, day_m, saved_day(5, [100; 12], kind: :market)])
+  tab = open_saved([saved_day_77, saved_market_77, saved_day(5, [100; 12], kind: :market)])
   expect score(tab) == ["Market days won: 1 of 2."]
   remove_shown(tab)
   expect tab.is_visible("You beat the troll.") and score(tab) == ["Market days won: 1 of 1."]
   expect has_overall(tab, "9%", 12)
   remove_shown(tab)
-  expect tab.is_visible(ledger_a) and tab.count(css(".history")) == 0 and score(tab).is_empty()
+  expect tab.is_visible(day_77_headline)
+    and tab.count(css(".history")) == 0
+    and score(tab).is_empty()
   tab.click("Work another day")
   expect tab.texts(css(".kinds button")) == ["Ordinary day", "Market day"]
   expect tab.texts(css(".kinds [aria-pressed=true]")) == ["Ordinary day"]
@@ -104,7 +109,7 @@ test "removing the only day leaves a newcomer's first screen" {
   tab.visit("/?day=77")
   tab.click("A stare 8s")
   tab.click("Open the bridge")
-  appraise(tab, day_77, glimpse: 8s)
+  appraise(tab, day_77_estimates, glimpse: 8s)
   tab.visit("/")
   remove_shown(tab)
   for _ in 0..2 {
@@ -114,10 +119,10 @@ test "removing the only day leaves a newcomer's first screen" {
   }
 
   tab.click("Open the bridge")
-  appraise(tab, day_one)
+  appraise(tab, day_1_estimates)
   tab.click("Work another day")
   tab.click("Open the bridge")
-  appraise(tab, day_one)
+  appraise(tab, day_1_estimates)
   expect rows(tab).map(row => row[0]) == ["Day 1", "Day 2"]
   expect tab.has_text(css(".history"), "Over 12 completed pairs,")
 }
@@ -125,7 +130,7 @@ test "removing the only day leaves a newcomer's first screen" {
 test "a day with no pair can be removed, once it's closed" {
   set_time_limit(2m)
   tab = open_tab("/")
-  work(tab, "day=77", day_77)
+  work(tab, "day=77", day_77_estimates)
   tab.click("Work another day")
   tab.click("Open the bridge")
   appraise(tab, [100, 100])
@@ -133,15 +138,15 @@ test "a day with no pair can be removed, once it's closed" {
   close_early(tab)
   expect tab.is_visible("The troll can't settle up yet.")
   remove_shown(tab)
-  expect tab.is_visible(ledger_a) and tab.count(css(".history")) == 0
+  expect tab.is_visible(day_77_headline) and tab.count(css(".history")) == 0
 }
 
 test "when two tabs ask about the same day, only that day is removed" {
-  tabs = [open_saved([day_a, day_m, day_b]), open_tab("/")]
+  tabs = [open_saved([saved_day_77, saved_market_77, saved_day_1]), open_tab("/")]
   for tab in tabs { ask_about(tab, "Day 1") }
   tabs[0].click("Remove it")
   for tab in tabs {
-    expect not is_asking(tab) and tab.is_visible(ledger_b)
+    expect not is_asking(tab) and tab.is_visible(day_1_headline)
     expect gains(tab) == ["Day 1 market, won: 0", "Day 2: +112"] and has_overall(tab, "8%", 12)
   }
 }
@@ -149,12 +154,15 @@ test "when two tabs ask about the same day, only that day is removed" {
 test "a yes from a tab that slept removes the day that it showed, or else nothing" {
   under_way = saved_day(2, [100], is_closed: false)
   (meanwhile, left): (List<Text>, List<Text>) = each(
-    ([day_m, day_b], [day_b]),
-    ([day_a, day_b], [day_a, day_b]),
-    ([day_a], [day_a]),
-    ([day_a, day_m, day_b, under_way], [day_a, day_b, under_way]),
+    ([saved_market_77, saved_day_1], [saved_day_1]),
+    ([saved_day_77, saved_day_1], [saved_day_77, saved_day_1]),
+    ([saved_day_77], [saved_day_77]),
+    (
+      [saved_day_77, saved_market_77, saved_day_1, under_way],
+      [saved_day_77, saved_day_1, under_way],
+    ),
   )
-  tab = open_saved([day_a, day_m, day_b])
+  tab = open_saved([saved_day_77, saved_market_77, saved_day_1])
   ask_about(tab, "Day 2")
   tab.store(:local, "diary", saved_diary(meanwhile), is_heard: false)
   tab.click("Remove it")
@@ -163,15 +171,15 @@ test "a yes from a tab that slept removes the day that it showed, or else nothin
 }
 
 test "a yes removes a finished day, though another tab has meanwhile said to close it" {
-  first = open_saved([day_a, saved_day(1, day_one[..11], is_closed: false)])
+  first = open_saved([saved_day_77, saved_day(1, day_1_estimates[..11], is_closed: false)])
   second = open_tab("/")
   first.click("Close early")
-  appraise(second, day_one[11..])
+  appraise(second, day_1_estimates[11..])
   second.click("Remove this day")
   first.click("Close the bridge")
   second.click("Remove it")
   for tab in [first, second, first, second] {
-    expect tab.is_visible(ledger_a) and tab.count(css(".history")) == 0
+    expect tab.is_visible(day_77_headline) and tab.count(css(".history")) == 0
     tab.reload()
   }
 }
@@ -179,11 +187,11 @@ test "a yes removes a finished day, though another tab has meanwhile said to clo
 test "the question goes when another tab takes its ledger away" {
   meanwhile: List<Text> = each(
     [],
-    [day_m, day_b],
-    [day_m, day_b, saved_day(2, day_one)],
-    [day_a, day_m, day_b, saved_day(2, [], is_closed: false)],
+    [saved_market_77, saved_day_1],
+    [saved_market_77, saved_day_1, saved_day(2, day_1_estimates)],
+    [saved_day_77, saved_market_77, saved_day_1, saved_day(2, [], is_closed: false)],
   )
-  tab = open_saved([day_a, day_m, day_b])
+  tab = open_saved([saved_day_77, saved_market_77, saved_day_1])
   ask_about(tab, "Day 2")
   expect is_asking(tab)
   tab.store(:local, "diary", saved_diary(meanwhile))
@@ -191,10 +199,10 @@ test "the question goes when another tab takes its ledger away" {
 }
 
 test "a tab that slept doesn't bring a removed day back when it saves" {
-  awake = open_saved([day_a, day_b])
+  awake = open_saved([saved_day_77, saved_day_1])
   remove_shown(awake)
   latest = awake.stored(:local, "diary")
-  asleep = open_saved([day_a, day_b])
+  asleep = open_saved([saved_day_77, saved_day_1])
   asleep.store(:local, "diary", latest, is_heard: false)
   asleep.click("Work another day")
   asleep.click("Open the bridge")
@@ -203,11 +211,11 @@ test "a tab that slept doesn't bring a removed day back when it saves" {
 }
 
 test "a removed day's link doesn't deal it again" {
-  tab = open_saved([day_a, day_m])
+  tab = open_saved([saved_day_77, saved_market_77])
   tab.visit("/?market=77")
   remove_shown(tab)
   tab.reload()
-  expect tab.is_visible(ledger_a)
+  expect tab.is_visible(day_77_headline)
   remove_shown(tab)
   expect tab.count(css(".invitation")) == 0
   tab.visit("/?market=78")
@@ -215,7 +223,7 @@ test "a removed day's link doesn't deal it again" {
 }
 
 test "a day can be removed from an old diary, which has no kinds and repeats a day" {
-  older = saved_diary([day_b, day_a, day_b])
+  older = saved_diary([saved_day_1, saved_day_77, saved_day_1])
     .replace(`"kind":"ordinary",`, "")
     .replace(`,"removed":[]`, "")
   tab = open_tab("/")
@@ -230,13 +238,13 @@ test "whichever days are removed, the page is what the rest would give by themse
   set_time_limit(2m)
   var rng = random.new(each(1, 2))
   var days: List<Text> = [
-    day_a,
-    day_m,
-    saved_day(2, day_one[..9]),
+    saved_day_77,
+    saved_market_77,
+    saved_day(2, day_1_estimates[..9]),
     saved_day(3, [100]),
-    day_b,
+    saved_day_1,
     saved_day(5, [100; 12], kind: :market),
-    saved_day(6, market_77[..11], kind: :market),
+    saved_day(6, market_77_worths[..11], kind: :market),
   ]
   (tab, plain) = (open_saved(days), open_tab("/", browser: "plain"))
   while days.size > 2 {
@@ -256,7 +264,9 @@ test "whichever days are removed, the page is what the rest would give by themse
 fn pressed(tab: BrowserTab) -> List<Text> { tab.texts(css("[aria-pressed=true]")) }
 
 test "a first screen that's open in another tab goes by the days that are left" {
-  tab = open_saved([day_a.replace("look", "glance"), day_m.replace("look", "stare")])
+  tab = open_saved([
+    saved_day_77.replace("look", "glance"), saved_market_77.replace("look", "stare"),
+  ])
   (untouched, picked) = (open_tab("/"), open_tab("/"))
   for other in [untouched, picked] { other.click("New day") }
   picked.click("A look 4s")
@@ -270,8 +280,8 @@ test "a first screen that's open in another tab goes by the days that are left" 
 }
 
 test "days can be kept or removed by keyboard, and a stray Enter keeps them" {
-  tab = open_saved([day_a, day_b])
-  for next in [css("h2", text: ledger_a), "Open the bridge"] {
+  tab = open_saved([saved_day_77, saved_day_1])
+  for next in [css("h2", text: day_77_headline), "Open the bridge"] {
     tab.focus("Work another day")
     for key in ["tab", "tab", "enter"] { tab.press(key) }
     expect is_asking(tab) and tab.is_focused("Keep it")
@@ -284,7 +294,7 @@ test "days can be kept or removed by keyboard, and a stray Enter keeps them" {
 
 test "the button and its question fit a phone, either way up" {
   (width, height) = each((320, 568), (568, 320))
-  tab = open_saved([day_a, day_b])
+  tab = open_saved([saved_day_77, saved_day_1])
   tab.resize(width, height)
   expect not tab.overflows_horizontally(css("html"))
 

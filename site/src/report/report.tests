@@ -1,8 +1,9 @@
 import test_tabs { BrowserTab, css, open_tab, wait }
 
 import ../helpers {
-  appraise, close_early, day_77, day_one, goods_shown, lift_tarp, market_77, open_ledger,
-  open_saved, progress, saved_day, start_day, wait_for_question, write_down,
+  appraise, close_early, day_77_estimates, day_1_estimates, goods_shown, lift_tarp,
+  market_77_worths, open_day_1_ledger, open_saved, progress, saved_day, start_day_1,
+  wait_for_question, write_down,
 }
 import ../rules/day { Kind }
 
@@ -24,8 +25,8 @@ fn gives_secret_away(tab: BrowserTab) -> Bool {
 
 test "a whole day keeps its secret, and ends at a ledger that adds up" {
   expect not gives_secret_away(open_tab("/"))
-  tab = start_day()
-  for estimate in day_one {
+  tab = start_day_1()
+  for estimate in day_1_estimates {
     expect not gives_secret_away(tab)
     appraise(tab, [estimate])
   }
@@ -45,8 +46,8 @@ test "a whole day keeps its secret, and ends at a ledger that adds up" {
 }
 
 test "closing early counts only the completed pairs" {
-  tab = start_day()
-  appraise(tab, day_one[..8])
+  tab = start_day_1()
+  appraise(tab, day_1_estimates[..8])
   tab.click("Close early")
   tab.click("Close the bridge")
   expect headline(tab) == "The troll gained 54 coins merely by speaking first."
@@ -56,20 +57,20 @@ test "closing early counts only the completed pairs" {
 
 // After seven carts, only the second and the seventh count.
 test "the miss is over the carts of completed pairs" {
-  whole = open_saved([saved_day(77, day_77)])
+  whole = open_saved([saved_day(77, day_77_estimates)])
   expect headline(whole) == "The troll gained 128 coins merely by speaking first."
   expect totals(whole)[3..] == ["18%", "11"]
-  expect totals(open_saved([saved_day(77, day_77[..7])]))[4] == "15"
+  expect totals(open_saved([saved_day(77, day_77_estimates[..7])]))[4] == "15"
 }
 
 test "every cart that's left out is owned up to" {
   (count, left_out) = each((7, "5 carts whose twins"), (11, "1 cart whose twin"))
-  expect open_ledger(day_one[..count]).texts(css(".left-out"))
+  expect open_day_1_ledger(day_1_estimates[..count]).texts(css(".left-out"))
     == ["You closed early, so the ledger leaves out {left_out} you didn't appraise."]
 }
 
 test "the secret is kept at each step of a twin's crossing, and when you're asked about closing" {
-  tab = open_saved([saved_day(1, day_one[..7], is_closed: false)])
+  tab = open_saved([saved_day(1, day_1_estimates[..7], is_closed: false)])
   always(
     () => not gives_secret_away(tab),
     () => {
@@ -82,7 +83,7 @@ test "the secret is kept at each step of a twin's crossing, and when you're aske
 }
 
 test "with no completed pair there's no pull, and the secret is kept" {
-  tab = open_ledger(day_one[..each(0, 1, 6)])
+  tab = open_day_1_ledger(day_1_estimates[..each(0, 1, 6)])
   expect headline(tab) == "The troll can't settle up yet."
   expect totals(tab).is_empty() and not gives_secret_away(tab)
 }
@@ -91,7 +92,7 @@ test "with no completed pair there's no pull, and the secret is kept" {
 // and so never completes a pair.
 test "until there's a pair, no button on any screen hints at the secret" {
   kind = each(Kind.ordinary, Kind.market)
-  tab = open_saved([saved_day(1, day_one[..each(0, 1, 6)], is_closed: false, kind: kind)])
+  tab = open_saved([saved_day(1, day_1_estimates[..each(0, 1, 6)], is_closed: false, kind: kind)])
   var presses = Map<Text, Int>()
   for _ in 0..40 {
     wait(10s)
@@ -115,10 +116,10 @@ test "until there's a pair, no button on any screen hints at the secret" {
 }
 
 test "the troll can gain nothing, or lose" {
-  tab = open_ledger([100; 12])
+  tab = open_day_1_ledger([100; 12])
   expect headline(tab) == "The troll gained nothing by speaking first."
   expect totals(tab) == ["600", "600", "670", "0%", "13"]
-  contrary = open_ledger([100, 100, 101, 100, 100, 100, 100])
+  contrary = open_day_1_ledger([100, 100, 101, 100, 100, 100, 100])
   expect headline(contrary) == "The troll lost 1 coin by opening his mouth."
   expect totals(contrary) == ["101", "100", "112", "−1%", "12"]
   expect contrary.count(css(".troll.glum")) == 1 and contrary.count(css(".coin")) == 0
@@ -135,12 +136,12 @@ test "the troll's remark suits his pull" {
     (167, "And I never even looked in the carts."),
     (168, "Same time tomorrow? Please?"),
   )
-  tab = open_ledger([100, 100, 100, 100, 100, 100, after_high, 100])
+  tab = open_day_1_ledger([100, 100, 100, 100, 100, 100, after_high, 100])
   expect tab.texts(css(".verdict figcaption")) == ["“{remark}”"]
 }
 
 test "another day can be put off, or begun" {
-  tab = open_ledger(day_one)
+  tab = open_day_1_ledger(day_1_estimates)
   tab.click("New day")
   expect tab.is_focused("Open the bridge")
   tab.click("Back to the ledger")
@@ -154,7 +155,7 @@ test "another day can be put off, or begun" {
 }
 
 test "a link to a new day opens at the first screen, and one to a played day doesn't" {
-  tab = open_ledger(day_one)
+  tab = open_day_1_ledger(day_1_estimates)
   tab.visit("/?day=2")
   expect tab.is_visible("Open the bridge")
   tab.visit("/?day=1")
@@ -164,7 +165,7 @@ test "a link to a new day opens at the first screen, and one to a played day doe
 // The gains are 35, 30, 25, 29, 0 and -7. Swapping the last two, or not, makes 112, 112, 126
 // and 126.
 test "the luck of a day is counted and drawn" {
-  tab = open_ledger(day_one)
+  tab = open_day_1_ledger(day_1_estimates)
   expect tab.texts(css(".chance b")) == ["4 of the 64"]
   expect tab.has_text(css(".chance p"), "That's not rare enough to rule luck out.")
   expect tab.texts(css(".chance text")) == ["−126 coins", "0", "+126 coins"]
@@ -173,12 +174,12 @@ test "the luck of a day is counted and drawn" {
 }
 
 test "luck is ruled out for a player who repeats the troll, and not for one who ignores him" {
-  parrot = open_ledger([44, 163, 58, 169, 37, 142, 148, 31, 156, 26, 52, 174])
+  parrot = open_day_1_ledger([44, 163, 58, 169, 37, 142, 148, 31, 156, 26, 52, 174])
   expect parrot.has_text(
     css(".chance p"),
     "1 of the 64 would leave him at least as well off. So luck is a poor",
   )
-  stone = open_ledger([100; 12])
+  stone = open_day_1_ledger([100; 12])
   expect stone.has_text(
     css(".chance p"),
     "64 of the 64 would leave him at least as well off. So there's no sign",
@@ -186,7 +187,7 @@ test "luck is ruled out for a player who repeats the troll, and not for one who 
 }
 
 test "a player who went against the troll isn't told that he may have pulled them" {
-  contrary = open_ledger([100, 100, 130, 100, 100, 100, 100])
+  contrary = open_day_1_ledger([100, 100, 130, 100, 100, 100, 100])
   expect contrary.has_text(
     css(".chance p"),
     "2 of the 2 would leave him at least as well off. So there's no sign",
@@ -194,7 +195,7 @@ test "a player who went against the troll isn't told that he may have pulled the
 }
 
 test "the order of the day joins each cart to its twin" {
-  tab = open_ledger(day_one[..8])
+  tab = open_day_1_ledger(day_1_estimates[..8])
   expect tab.texts(css(".order .number")).join(" ") == "44 163 58 169 37 142 148 31 156 26 52 174"
   expect tab.texts(css(".order .high .number")).join(" ") == "163 169 142 148 156 174"
   expect tab.count(css(".order path.missed")) == 4 and tab.count(css(".order g.missed")) == 4
@@ -219,7 +220,7 @@ test "the ledger owns that a gradual drift can tip a day" {
 }
 
 test "a copied link deals a friend the same carts, and none of your answers" {
-  tab = open_ledger(day_one)
+  tab = open_day_1_ledger(day_1_estimates)
   tab.click("Copy a link for a friend")
   link = tab.copied() else panic("nothing was copied")
   expect link.starts_with("http") and link.ends_with("/?day=1")
@@ -241,12 +242,12 @@ test "a newcomer can work a market day from a link, and it keeps its secret" {
     == ["Someone has sent you their market day. You'll get the same carts and numbers."]
   expect not gives_secret_away(tab) and not tab.is_visible("Ordinary day")
   tab.click("Open the bridge")
-  appraise(tab, market_77[..3])
+  appraise(tab, market_77_worths[..3])
   tab.reload()
   lift_tarp(tab)
   expect progress(tab) == "Cart 4 of 12" and worth_shown(tab) == 130
   tab.reload()
-  always(() => not gives_secret_away(tab), () => appraise(tab, market_77[3..6]))
+  always(() => not gives_secret_away(tab), () => appraise(tab, market_77_worths[3..6]))
   close_early(tab)
   expect headline(tab) == "The troll can't settle up yet." and totals(tab).is_empty()
   tab.click("Copy a link for a friend")
@@ -271,7 +272,7 @@ test "a newcomer can work a market day from a link, and it keeps its secret" {
 test "a market day has its own carts at the bridge, and in the ledger" {
   tab = open_tab("/?market=77")
   tab.click("Open the bridge")
-  for worth in market_77 {
+  for worth in market_77_worths {
     lift_tarp(tab)
     expect worth_shown(tab) == worth
     wait(6s)

@@ -1,7 +1,9 @@
 import random
 import test_tabs { BrowserTab, css, open_tab }
 
-import ../helpers { day_77, market_77, market_77_off_by, open_saved, saved_day, saved_diary }
+import ../helpers {
+  day_77_estimates, market_77_worths, market_77_off_by, open_saved, saved_day, saved_diary,
+}
 import ../rules/day { Kind }
 
 with test_tabs
@@ -62,7 +64,7 @@ test "the result, the remark and the face go by the pull and the miss as they're
 test "one slip at the first cart can win or lose the day, in either direction" {
   (first, expected) =
     each((17, won("−9%", "6")), (16, leaned_away("−10%", "6")), (150, moved("10%", "6")))
-  expect summary(open_market([first] + market_77[1..])) == expected
+  expect summary(open_market([first] + market_77_worths[1..])) == expected
 }
 
 const no_sign = "So there's no sign that he pulled you toward his numbers."
@@ -104,7 +106,7 @@ test "on any day, the result and the check for luck agree with the headline" {
 }
 
 test "the ledger opens with the result and both limits, and the usual one follows" {
-  tab = open_market(market_77)
+  tab = open_market(market_77_worths)
   expect tab.texts(css("h2"))
     == ["You beat the troll.", "The troll gained nothing by speaking first."]
   expect tab.is_focused(css(".report > :first-child h2")) and tab.count(css(".twins")) == 6
@@ -114,7 +116,7 @@ test "the ledger opens with the result and both limits, and the usual one follow
 
 test "closing early is no contest, and the troll is as he would be on an ordinary day" {
   no_contest = "No contest: you closed early."
-  uneven = open_market(market_77[..11])
+  uneven = open_market(market_77_worths[..11])
   expect summary(uneven)
     == [no_contest, "0%", "0", glum, "“Leaving already? Then I'll not swear to these books.”"]
   expect uneven.has_text(css(".warning"), "These pairs are uneven")
@@ -125,6 +127,6 @@ test "closing early is no contest, and the troll is as he would be on an ordinar
 }
 
 test "an ordinary day has no result, and nor has a market day with no pair" {
-  expect open_saved([saved_day(77, day_77)]).count(css(".result")) == 0
-  expect open_market(market_77[..6]).count(css(".result")) == 0
+  expect open_saved([saved_day(77, day_77_estimates)]).count(css(".result")) == 0
+  expect open_market(market_77_worths[..6]).count(css(".result")) == 0
 }

@@ -1,6 +1,6 @@
 import test_tabs { BrowserTab, css, wait }
 
-import ../helpers { day_one, drifting, open_saved, saved_day }
+import ../helpers { day_1_estimates, drifting, open_saved, saved_day }
 
 // It gives these replies in turn.
 type FakeCopier { replies: List<Copier.copy_text> }
@@ -24,7 +24,7 @@ test "copying a link mentions the trick only once the ledger has a pair" with te
 }
 
 test "it goes by the ledger that's shown, and not by the other days" with test_tabs {
-  tab = open_saved([saved_day(1, day_one), saved_day(77, drifting[..6])])
+  tab = open_saved([saved_day(1, day_1_estimates), saved_day(77, drifting[..6])])
   tab.click("Copy a link for a friend")
   expect notice(tab) == copied_plainly
   tab.click("Day 1")
@@ -34,7 +34,7 @@ test "it goes by the ledger that's shown, and not by the other days" with test_t
 
 test "a link that the browser won't copy is shown, and stays until it's been copied"
     with test_tabs, Copier = FakeCopier { replies: [:refused, :copied, :refused] } {
-  tab = open_saved([saved_day(77, day_one)])
+  tab = open_saved([saved_day(77, day_1_estimates)])
   expect notice(tab) == ""
   for expected in [by_hand, copied, by_hand] {
     tab.click("Copy a link for a friend")
@@ -45,7 +45,7 @@ test "a link that the browser won't copy is shown, and stays until it's been cop
 
 test "a link to copy by hand goes when another day's ledger is shown"
     with test_tabs, Copier = FakeCopier { replies: [:refused, :refused] } {
-  tab = open_saved([saved_day(5, day_one), saved_day(77, day_one)])
+  tab = open_saved([saved_day(5, day_1_estimates), saved_day(77, day_1_estimates)])
   tab.click("Copy a link for a friend")
   expect notice(tab).ends_with("/?day=77")
   tab.click("Day 1")

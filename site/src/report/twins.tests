@@ -1,14 +1,14 @@
 import test_tabs { BrowserTab, css, wait }
 
 import ../helpers {
-  appraise, day_one, market_77, open_ledger, open_saved, saved_day, start_day, wait_for_question,
-  write_down,
+  appraise, day_1_estimates, market_77_worths, open_day_1_ledger, open_saved, saved_day,
+  start_day_1, wait_for_question, write_down,
 }
 
 with test_tabs
 
 test "each pair's card has its goods, its numbers and its estimates" {
-  tab = open_ledger(day_one)
+  tab = open_day_1_ledger(day_1_estimates)
   expect tab.texts(css(".gain b")) == ["+35", "+30", "+25", "+29", "0", "−7"]
   expect tab.texts(css(".gain.won b")) == ["+35", "+30", "+25", "+29"]
   expect tab.texts(css(".twins .low figcaption b")).join(" ")
@@ -26,7 +26,7 @@ test "each pair's card has its goods, its numbers and its estimates" {
 }
 
 test "only completed pairs get a card" {
-  expect open_ledger(day_one[..8]).texts(css(".gain b")) == ["+25", "+29"]
+  expect open_day_1_ledger(day_1_estimates[..8]).texts(css(".gain b")) == ["+25", "+29"]
 }
 
 // Where one kind of good is drawn on one of the first two carts, in pixels from that cart's corner.
@@ -41,7 +41,7 @@ fn spots(tab: BrowserTab, side: Str, good: Str) -> List<(Int, Int)> {
 }
 
 test "the twins look different until their goods are sorted" {
-  tab = open_ledger(day_one)
+  tab = open_day_1_ledger(day_1_estimates)
   expect spots(tab, "low", "goose") != spots(tab, "high", "goose")
   tab.set_reduced_motion(true)
   tab.click("Sort the goods")
@@ -54,7 +54,7 @@ test "the twins look different until their goods are sorted" {
 
 // The first load of market day 77 has 9 cheeses and 8 geese, and a shelf holds 7.
 test "sorting shows every good of a load that overflows a shelf" {
-  tab = open_saved([saved_day(77, market_77, kind: :market)])
+  tab = open_saved([saved_day(77, market_77_worths, kind: :market)])
   tab.set_reduced_motion(true)
   tab.click("Sort the goods")
   wait(1s)
@@ -73,7 +73,7 @@ fn coordinate(tab: BrowserTab, selector: Str, name: Str) -> F64? {
 
 // The line starts at 56, and has 1.5 units for each coin.
 test "the ropes run from the troll's numbers to the estimates" {
-  tab = open_ledger(day_one)
+  tab = open_day_1_ledger(day_1_estimates)
   expect coordinate(tab, ".low line", "x1") == 122.0
     and coordinate(tab, ".low circle", "cx") == 206.0
   expect coordinate(tab, ".high line", "x1") == 290.0
@@ -84,12 +84,12 @@ test "the ropes run from the troll's numbers to the estimates" {
 }
 
 test "the greatest estimate stays on the line" {
-  expect coordinate(open_ledger([252; 12]), ".low circle", "cx") == 356.0
+  expect coordinate(open_day_1_ledger([252; 12]), ".low circle", "cx") == 356.0
 }
 
 test "a card has the replies that were given, even one that the estimate contradicts" {
-  tab = start_day()
-  appraise(tab, day_one[..6])
+  tab = start_day_1()
+  appraise(tab, day_1_estimates[..6])
   wait_for_question(tab)
   tab.click("Less")
   write_down(tab, "160")

@@ -7,10 +7,10 @@ fn answers_of(estimates: [Int]) -> List<Answer> {
 
 // On day 1, the carts with low and high numbers pair up as 0 and 8, 9 and 1, 2 and 6, 7 and 3,
 // 4 and 11, and 10 and 5.
-const day_one = [100, 110, 95, 130, 90, 105, 120, 101, 135, 80, 112, 90]
+const day_1_estimates = [100, 110, 95, 130, 90, 105, 120, 101, 135, 80, 112, 90]
 
 fn pairs_after(count: Int) -> List<Twins> {
-  completed_pairs(day.deal(:ordinary, 1), answers_of(day_one[..count]))
+  completed_pairs(day.deal(:ordinary, 1), answers_of(day_1_estimates[..count]))
 }
 
 test "a whole day adds up as it does by hand" {
