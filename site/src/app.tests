@@ -1,8 +1,8 @@
 import test_tabs { BrowserTab, css, open_tab, wait }
 
 import ./helpers {
-  appraise, day_1_estimates, goods_shown, lift_tarp, open_day_1_ledger, open_repeats_of_day_1,
-  progress, start_day_1, wait_for_question, write_down,
+  appraise, close_early, day_1_estimates, goods_shown, lift_tarp, open_day_1_ledger,
+  open_repeats_of_day_1, progress, start_day_1, wait_for_question, write_down,
 }
 import ./rules/load { Good, market_loads, ordinary_loads }
 
@@ -59,8 +59,7 @@ test "a twin gets the same glimpse after a reload, and the next day offers it ag
   expect goods_shown(tab) == [3, 7, 6]
   wait(200ms)
   expect goods_shown(tab) == [0, 0, 0]
-  tab.click("Close early")
-  tab.click("Close the bridge")
+  close_early(tab)
   tab.click("New day")
   expect tab.texts(css("[aria-pressed=true]")) == ["Ordinary day", "A glance 2s"]
 }

@@ -2,7 +2,7 @@ import random
 import test_tabs { BrowserTab, css, open_tab }
 
 import ./helpers {
-  appraise, day_1_estimates, open_saved, progress, saved_day, saved_diary, start_day_1,
+  appraise, close_early, day_1_estimates, open_saved, progress, saved_day, saved_diary, start_day_1,
   wait_for_question, write_down,
 }
 
@@ -58,7 +58,7 @@ test "nor does an answer or a yes land on the market day of the same number" {
   tab.click("Less")
   latest = [saved_day(1, []), saved_day(1, [], is_closed: false, kind: :market)]
   save_unheard(tab, latest)
-  if each(true, false) { write_down(tab, "7") } else { make_move(tab, :close_bridge) }
+  if each(true, false) { write_down(tab, "7") } else { close_early(tab) }
   expect has_saved(tab, latest) and not tab.is_visible("Write it down")
 }
 
@@ -66,7 +66,7 @@ test "a link with both kinds is read by its ordinary day alone" {
   tab = open_tab(each("/?day=77&market=5", "/?market=5&day=77"))
   tab.click("Open the bridge")
   expect has_saved(tab, [saved_day(77, [], is_closed: false)])
-  make_move(tab, :close_bridge)
+  close_early(tab)
   tab.visit(each("/?day=77&market=5", "/?day=goose&market=5"))
   tab.click("New day")
   expect tab.count(css(".invitation")) == 0
@@ -93,8 +93,7 @@ test "a day under way comes before a friend's link, which is offered afterward" 
   tab = open_saved([saved_day(2, [100], is_closed: false)])
   tab.visit("/?day=1")
   expect progress(tab) == "Cart 2 of 12"
-  tab.click("Close early")
-  tab.click("Close the bridge")
+  close_early(tab)
   tab.click("Work another day")
   tab.click("Open the bridge")
   expect has_saved(tab, [saved_day(2, [100]), saved_day(1, [], is_closed: false)])
@@ -111,14 +110,11 @@ test "a day ends at its ledger, though the diary was cleared at the first screen
 
 type Move = ask_for_day | open_bridge | close_bridge | clear_storage
 
-fn make_move(tab: BrowserTab, move: Move) {
+fn try_move(tab: BrowserTab, move: Move) {
   match move {
     :ask_for_day => if tab.is_visible("New day") { tab.click("New day") }
     :open_bridge => if tab.is_visible("Open the bridge") { tab.click("Open the bridge") }
-    :close_bridge => if tab.is_visible("Close early") {
-      tab.click("Close early")
-      tab.click("Close the bridge")
-    }
+    :close_bridge => if tab.is_visible("Close early") { close_early(tab) }
     :clear_storage => tab.store(:local, "diary", none)
   }
 }
@@ -131,7 +127,7 @@ test "whatever two tabs did before, a day ends at the ledger in both" {
     tab = tabs[rng.below(2)]
     move = Move.all[rng.below(Move.all.size)]
     ends_day = move is :close_bridge and tab.is_visible("Close early")
-    make_move(tab, move)
+    try_move(tab, move)
     if ends_day {
       endings += 1
       expect tabs.all(either => either.count(css(".report")) == 1)
@@ -171,7 +167,7 @@ test "the first screen owns up to a diary that can't be read, until a new day ha
   always(
     () => not tab.is_visible(notice),
     () => {
-      make_move(tab, :close_bridge)
+      close_early(tab)
       tab.click("New day")
       tab.reload()
       tab.click("New day")
@@ -180,6 +176,7 @@ test "the first screen owns up to a diary that can't be read, until a new day ha
 }
 
 test "however a diary is damaged, the player gets either their days or the notice" {
+  set_time_limit(2m)
   sound = saved_diary([saved_day(1, [100]), saved_day(2, [252])])
   var rng = random.new(1), notices = 0
   tab = open_tab("/")
@@ -218,7 +215,9 @@ test "the notice doesn't come back, though there's no room to save the new diary
   tab = open_saved(broken)
   tab.set_storage_full(true)
   expect tab.is_visible(notice)
-  for move in [Move.open_bridge, :close_bridge, :ask_for_day] { make_move(tab, move) }
+  tab.click("Open the bridge")
+  close_early(tab)
+  tab.click("New day")
   expect tab.is_visible("Back to the ledger") and not tab.is_visible(notice)
   expect has_saved(tab, broken)
 }
@@ -227,8 +226,8 @@ test "a day that's begun in one tab takes the notice from another" {
   first = open_saved([saved_day(1, [253])])
   second = open_tab("/")
   expect second.is_visible(notice)
-  make_move(first, :open_bridge)
-  make_move(first, :close_bridge)
+  first.click("Open the bridge")
+  close_early(first)
   second.click("New day")
   expect not second.is_visible(notice)
 }

@@ -48,6 +48,33 @@ pub fn remove_shown(tab: BrowserTab) {
 
 pub fn progress(tab: BrowserTab) -> Text { tab.texts(css(".progress")).join("") }
 
+pub data Row { day: Text, glimpse: Text, pairs: Text, coins: Text, pull: Text, miss: Text }
+
+// The rows of "All your days" from the top, which is the latest day until the table is sorted.
+pub fn rows(tab: BrowserTab) -> List<Row> {
+  tab.texts(css(".history td")).filter(cell => not cell.is_empty()).chunks(6).map(cells => {
+    [name, glimpse, pairs, coins, pull, miss] = cells else panic("a row has six cells")
+    Row { day: name, glimpse, pairs, coins, pull, miss }
+  })
+}
+
+pub fn market_score(tab: BrowserTab) -> List<Text> { tab.texts(css(".score")) }
+
+// The check for luck in "All your days".
+pub fn recent_luck(tab: BrowserTab) -> Text { tab.texts(css(".history .recent")).join("") }
+
+pub fn luck_ruled_out(pairs: Str, odds: Str) -> Text {
+  "{count_of_ways(pairs, odds)} So luck is a poor explanation."
+}
+
+pub fn luck_not_ruled_out(pairs: Str, odds: Str) -> Text {
+  "{count_of_ways(pairs, odds)} That doesn't rule luck out."
+}
+
+fn count_of_ways(pairs: Str, odds: Str) -> Text {
+  "Over your latest {pairs}, {odds} ways of swapping would leave him at least as well off."
+}
+
 // Estimates for day 1 that gain the troll 112 coins. rules/ledger.tests adds them up by hand.
 pub const day_1_estimates = [100, 110, 95, 130, 90, 105, 120, 101, 135, 80, 112, 90]
 

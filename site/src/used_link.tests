@@ -2,8 +2,8 @@ import random
 import test_tabs { BrowserTab, css, open_tab }
 
 import ./helpers {
-  appraise, close_early, day_77_estimates, saved_day_77, saved_day_1, saved_market_77,
-  day_77_headline, day_1_headline, open_saved, progress, remove_shown, saved_diary,
+  appraise, close_early, day_1_headline, day_77_estimates, day_77_headline, open_saved, progress,
+  remove_shown, rows, saved_day_1, saved_day_77, saved_diary, saved_market_77,
 }
 import ./rules/day { Kind }
 
@@ -20,7 +20,7 @@ test "a link to a saved day shows its ledger with a notice, until another day is
   tab = open_saved([saved_day_77, saved_day_1])
   tab.visit("/?day=77")
   expect tab.is_visible(day_77_headline) and tab.is_visible(used)
-  expect tab.texts(css(".history td button")) == ["Day 2", "Day 1"]
+  expect rows(tab).map(row => row.day) == ["Day 2", "Day 1"]
   tab.click("Day 1")
   expect tab.is_visible(day_77_headline) and tab.is_visible(used)
   tab.click("Day 2")
@@ -118,16 +118,18 @@ fn has_had(tab: BrowserTab, link: (Kind, Int)) -> Bool {
   [",", "}"].any(end => tab.stored(:local, "diary")?.contains(id + end) == true)
 }
 
-fn make_move(tab: BrowserTab, edit rng: random.Rng) {
+fn press_or_follow_link(tab: BrowserTab, edit rng: random.Rng) {
   buttons = tab.texts(css(".bar button, .briefing .primary, .remove, .history td button"))
   label = buttons.get(rng.below(buttons.size + 3)) else {
     tab.visit(address_of(links[rng.below(links.size)]))
     return
   }
 
-  tab.click(label)
-  if label == "Close early" { tab.click("Close the bridge") }
-  if label == "Remove this day" { tab.click("Remove it") }
+  match label {
+    "Close early" => close_early(tab)
+    "Remove this day" => remove_shown(tab)
+    else => tab.click(label)
+  }
 }
 
 test "whatever two tabs do, no other day is passed off as the one in the address" {
@@ -139,7 +141,7 @@ test "whatever two tabs do, no other day is passed off as the one in the address
       tabs[0].store(:local, "diary", saved_diary([saved_day_77, saved_market_77]))
     }
 
-    make_move(tabs[rng.below(2)], edit rng)
+    press_or_follow_link(tabs[rng.below(2)], edit rng)
     for tab in tabs {
       is_used = links.any(link => address_of(link) == tab.address() and has_had(tab, link))
       expect has_notice(tab) == is_used

@@ -1,7 +1,7 @@
 import test_tabs { BrowserTab, css, open_tab }
 
 import ./helpers {
-  appraise, close_early, day_77_estimates, day_1_estimates, market_77_worths, open_saved, saved_day,
+  appraise, close_early, day_1_estimates, day_77_estimates, market_77_worths, open_saved, saved_day,
 }
 
 with test_tabs

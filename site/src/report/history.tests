@@ -2,18 +2,30 @@ import test_tabs { BrowserTab, css }
 
 import ../rules/day
 import ../helpers {
-  day_77_estimates, day_1_estimates, drifting, market_77_worths, open_repeats_of_day_1,
-  open_day_1_ledger, open_saved, saved_day,
+  close_early, day_1_estimates, day_77_estimates, drifting, luck_not_ruled_out, luck_ruled_out,
+  market_77_worths, market_score, open_day_1_ledger, open_repeats_of_day_1, open_saved, recent_luck,
+  rows, saved_day,
 }
 
 with test_tabs
 
+fn whole_rows(tab: BrowserTab) -> List<Text> {
+  rows(tab).map(row => [row.day, row.glimpse, row.pairs, row.coins, row.pull, row.miss].join(" | "))
+}
+
+fn pulls(tab: BrowserTab) -> List<Text> { rows(tab).map(row => row.pull) }
+
+fn misses(tab: BrowserTab) -> List<Text> { rows(tab).map(row => row.miss) }
+
+// The words that are set beside a day's name or its pull.
+fn notes(tab: BrowserTab) -> List<Text> { tab.texts(css(".history em")) }
+
 test "each day has a row, and the overall pull weighs every pair alike" {
   tab = open_repeats_of_day_1([day_1_estimates, [100, 100], [100, 100, 120, 100, 100, 100, 100]])
-  expect tab.texts(css(".history td")).filter(cell => not cell.is_empty()) == [
-    "Day 3", "4s", "1", "−20", "−22% uneven", "10",
-    "Day 2", "4s", "0", "0", "none", "none",
-    "Day 1", "4s", "6", "+112", "16%", "16",
+  expect whole_rows(tab) == [
+    "Day 3 | 4s | 1 | −20 | −22% uneven | 10",
+    "Day 2 | 4s | 0 | 0 | none | none",
+    "Day 1 | 4s | 6 | +112 | 16% | 16",
   ]
 
   // That's 112 - 20 coins, over 704 + 90.
@@ -24,10 +36,8 @@ test "each day has a row, and the overall pull weighs every pair alike" {
 test "each day is reckoned by its own carts, and the troll can be down overall" {
   contrary = saved_day(4_294_967_295, [250, 0, 100, 100, 100, 100, 200, 50])
   tab = open_saved([saved_day(1, day_1_estimates), contrary])
-  expect tab.texts(css(".history td")).filter(cell => not cell.is_empty()) == [
-    "Day 2", "4s", "2", "−400", "−185%", "100",
-    "Day 1", "4s", "6", "+112", "16%", "16",
-  ]
+  expect whole_rows(tab)
+    == ["Day 2 | 4s | 2 | −400 | −185% | 100", "Day 1 | 4s | 6 | +112 | 16% | 16"]
 
   // That's 112 - 400 coins, over 704 + 216.
   expect tab.is_visible("Over 8 completed pairs, the troll is 288 coins down, with a pull of −31%.")
@@ -36,17 +46,11 @@ test "each day is reckoned by its own carts, and the troll can be down overall" 
 test "an uneven day's row says so, and its pairs still count" {
   tab = open_saved([saved_day(77, drifting[..8]), saved_day(1, [100; 12])])
   expect tab.count(css(".verdict .warning")) == 0
-  expect tab.texts(css(".history td")).filter(cell => not cell.is_empty()) == [
-    "Day 2", "4s", "6", "0", "0%", "13",
-    "Day 1", "4s", "2", "−40", "−16% uneven", "10",
-  ]
+  expect whole_rows(tab)
+    == ["Day 2 | 4s | 6 | 0 | 0% | 13", "Day 1 | 4s | 2 | −40 | −16% uneven | 10"]
   expect tab.is_visible("Over 8 completed pairs, the troll is 40 coins down, with a pull of −4%.")
   tab.click("Day 1")
   expect tab.has_text(css(".verdict .warning"), "the high number came first in 2 of 2.")
-}
-
-fn pulls(tab: BrowserTab) -> List<Text> {
-  tab.texts(css(".history td")).filter(cell => cell.contains("%"))
 }
 
 // Day 77 is repeated, as it may be in an old diary, so that the days differ only in where they
@@ -61,10 +65,6 @@ test "uneven days sort among the others, by the pull's value" {
   expect pulls(tab) == rising
   tab.click("Pull")
   expect pulls(tab) == rising.reversed()
-}
-
-fn misses(tab: BrowserTab) -> List<Text> {
-  tab.texts(css(".history td")).filter(cell => not cell.is_empty()).chunks(6).map(row => row[5])
 }
 
 // As text, 112 would come before 16, and 8 after it.
@@ -93,8 +93,7 @@ fn play_and_close(tab: BrowserTab, glimpse: Str) {
   tab.click("New day")
   tab.click(glimpse)
   tab.click("Open the bridge")
-  tab.click("Close early")
-  tab.click("Close the bridge")
+  close_early(tab)
 }
 
 fn link_to(tab: BrowserTab, day_name: Str) -> Text {
@@ -107,19 +106,10 @@ test "each new day has carts, a glimpse and a link of its own" {
   tab = open_day_1_ledger(day_1_estimates)
   play_and_close(tab, "A stare 8s")
   play_and_close(tab, "A glance 2s")
-  expect tab.texts(css(".history td")).filter(cell => cell.ends_with("s")) == ["2s", "8s", "4s"]
+  expect rows(tab).map(row => row.glimpse) == ["2s", "8s", "4s"]
   (first, second, third) = (link_to(tab, "Day 1"), link_to(tab, "Day 2"), link_to(tab, "Day 3"))
   expect first.ends_with("?day=1") and first != second and second != third
 }
-
-fn luck_check(tab: BrowserTab) -> Text { tab.texts(css(".history .recent")).join("") }
-
-fn check_of(pairs: Str, odds: Str, reading: Str) -> Text {
-  "Over your latest {pairs}, {odds} ways of swapping would leave him at least as well off. {reading}"
-}
-
-const poor = "So luck is a poor explanation."
-const possible = "That doesn't rule luck out."
 
 test "two days together can rule luck out" {
   days = [saved_day(77, day_77_estimates), saved_day(1, day_1_estimates)]
@@ -129,7 +119,7 @@ test "two days together can rule luck out" {
   expect older.all(saved => saved.starts_with(`{"seed":`))
   tab = open_saved(each(days, older))
   expect misses(tab) == ["16", "11"] and tab.has_text(css(".history"), "with a pull of 17%.")
-  expect luck_check(tab) == check_of("12 pairs", "4 of the 4,096", poor)
+  expect recent_luck(tab) == luck_ruled_out("12 pairs", "4 of the 4,096")
   expect not tab.screen().lower_ascii().contains("market")
 }
 
@@ -138,19 +128,19 @@ test "the check is over the latest five days that have a pair, and the pull is o
   days = [saved_day(77, day_77_estimates), saved_day(1, day_1_estimates)]
     + flat
     + [saved_day(5, [100, 100])]
-  expect luck_check(open_saved(days))
-    == check_of("30 pairs", "1,048,576 of the 1,073,741,824", poor)
+  expect recent_luck(open_saved(days))
+    == luck_ruled_out("30 pairs", "1,048,576 of the 1,073,741,824")
   tab = open_saved(days + [saved_day(6, [100; 12])])
-  expect luck_check(tab) == check_of("30 pairs", "67,108,864 of the 1,073,741,824", possible)
+  expect recent_luck(tab) == luck_not_ruled_out("30 pairs", "67,108,864 of the 1,073,741,824")
   expect tab.is_visible("Over 36 completed pairs, the troll is 240 coins up, with a pull of 6%.")
 }
 
 test "a day that was closed early is one of the five, if it has a pair" {
   short: List<Int> = day_1_estimates[..7]
-  expect luck_check(open_repeats_of_day_1([short, []]))
-    == check_of("1 pair", "1 of the 2", possible)
-  expect luck_check(open_repeats_of_day_1([day_1_estimates, short, short, short, short, short]))
-    == check_of("5 pairs", "1 of the 32", poor)
+  expect recent_luck(open_repeats_of_day_1([short, []]))
+    == luck_not_ruled_out("1 pair", "1 of the 2")
+  expect recent_luck(open_repeats_of_day_1([day_1_estimates, short, short, short, short, short]))
+    == luck_ruled_out("5 pairs", "1 of the 32")
 }
 
 fn market_day(seed: u32, stop: Int, off_by: Int = 0) -> Text {
@@ -162,17 +152,15 @@ fn market_day(seed: u32, stop: Int, off_by: Int = 0) -> Text {
   )
 }
 
-fn score(tab: BrowserTab) -> List<Text> { tab.texts(css(".score")) }
-
 test "a market day's row says how it went, and only the finished ones are counted" {
   tab = open_saved([market_day(1, 12), market_day(2, 12, off_by: 13), market_day(3, 11)])
   for _ in 0..2 {
-    expect tab.texts(css(".history td")).filter(cell => not cell.is_empty()) == [
-      "Day 3 market", "4s", "5", "0", "0% uneven", "0",
-      "Day 2 market, lost", "4s", "6", "0", "0%", "13",
-      "Day 1 market, won", "4s", "6", "0", "0%", "0",
+    expect whole_rows(tab) == [
+      "Day 3 market | 4s | 5 | 0 | 0% uneven | 0",
+      "Day 2 market, lost | 4s | 6 | 0 | 0% | 13",
+      "Day 1 market, won | 4s | 6 | 0 | 0% | 0",
     ]
-    expect score(tab) == ["Market days won: 1 of 2."]
+    expect market_score(tab) == ["Market days won: 1 of 2."]
     expect tab.is_visible("No contest: you closed early.")
     tab.reload()
   }
@@ -183,15 +171,18 @@ test "a market day's row says how it went, and only the finished ones are counte
 
 test "a day that's lost by leaning away from his numbers is marked as lost" {
   leaning = saved_day(77, [16] + market_77_worths[1..], kind: :market)
-  expect open_saved([saved_day(1, day_1_estimates), leaning]).texts(css(".history em"))
-    == ["market, lost"]
+  tab = open_saved([saved_day(1, day_1_estimates), leaning])
+  expect notes(tab) == ["market, lost"]
 }
 
 test "there's no count of market days until one is finished, even if it's the only day" {
-  expect score(open_saved([saved_day(1, day_1_estimates), market_day(1, 11), market_day(2, 6)]))
-    .is_empty()
+  expect market_score(open_saved([
+    saved_day(1, day_1_estimates),
+    market_day(1, 11),
+    market_day(2, 6),
+  ])).is_empty()
   tab = open_saved([market_day(1, 12, off_by: 13)])
-  expect score(tab) == ["Market days won: 0 of 1."] and tab.count(css(".history")) == 0
+  expect market_score(tab) == ["Market days won: 0 of 1."] and tab.count(css(".history")) == 0
 }
 
 // The market day's gain is 704, and only one way of swapping its pairs pays that.
@@ -199,8 +190,8 @@ test "a market day's pairs count toward the overall pull, and the check for luck
   parrot = [163, 169, 26, 37, 148, 44, 58, 174, 52, 142, 31, 156]
   tab = open_saved([saved_day(77, [100; 12]), saved_day(77, parrot, kind: :market)])
   expect tab.is_visible("Over 12 completed pairs, the troll is 704 coins up, with a pull of 50%.")
-  expect luck_check(tab) == check_of("12 pairs", "64 of the 4,096", poor)
-  expect tab.texts(css(".history em")) == ["market, lost"]
+  expect recent_luck(tab) == luck_ruled_out("12 pairs", "64 of the 4,096")
+  expect notes(tab) == ["market, lost"]
 }
 
 test "the table fits a window of any width, as rows or as cards" {

@@ -2,9 +2,9 @@ import random
 import test_tabs { BrowserTab, css, open_tab }
 
 import ../helpers {
-  appraise, close_early, day_77_estimates, saved_day_77, saved_day_1, saved_market_77,
-  day_1_estimates, day_77_headline, day_1_headline, market_77_worths, open_saved, progress,
-  remove_shown, saved_day, saved_diary,
+  appraise, close_early, day_1_estimates, day_1_headline, day_77_estimates, day_77_headline,
+  luck_not_ruled_out, luck_ruled_out, market_77_worths, market_score, open_saved, recent_luck,
+  remove_shown, rows, saved_day, saved_day_1, saved_day_77, saved_diary, saved_market_77,
 }
 
 with test_tabs
@@ -23,24 +23,12 @@ fn ask_about(tab: BrowserTab, day_name: Str) {
 
 fn is_asking(tab: BrowserTab) -> Bool { tab.is_visible("Remove this day?") }
 
-fn rows(tab: BrowserTab) -> List<List<Text>> {
-  tab.texts(css(".history td"))
-    .filter(cell => not cell.is_empty())
-    .chunks(6)
-    .map(row => row.list())
-    .reversed()
-}
-
-fn gains(tab: BrowserTab) -> List<Text> { rows(tab).map(row => "{row[0]}: {row[3]}") }
+fn gains(tab: BrowserTab) -> List<Text> { rows(tab).map(row => "{row.day}: {row.coins}") }
 
 fn has_overall(tab: BrowserTab, pull: Str, pairs: Int) -> Bool {
   tab.has_text(css(".history"), "Over {pairs} completed pairs,")
     and tab.has_text(css(".history"), "with a pull of {pull}.")
 }
-
-fn luck_check(tab: BrowserTab) -> List<Text> { tab.texts(css(".recent b")) }
-
-fn score(tab: BrowserTab) -> List<Text> { tab.texts(css(".score")) }
 
 fn open_spoiled() -> BrowserTab {
   slipped = market_77_worths[..7] + [13] + market_77_worths[8..]
@@ -49,7 +37,7 @@ fn open_spoiled() -> BrowserTab {
 
 test "keeping a day, or dismissing the question, changes nothing" {
   tab = open_spoiled()
-  expect has_overall(tab, "5%", 18) and score(tab) == ["Market days won: 0 of 1."]
+  expect has_overall(tab, "5%", 18) and market_score(tab) == ["Market days won: 0 of 1."]
   tab.click("Day 2")
   (screen, stored) = (tab.screen(), tab.stored(:local, "diary"))
   for is_kept in [true, false, true] {
@@ -66,9 +54,10 @@ test "a removed day has no row and counts for nothing, after a reload too" {
   ask_about(tab, "Day 2")
   tab.click("Remove it")
   for _ in 0..2 {
-    expect tab.is_visible(day_1_headline) and gains(tab) == ["Day 1: +128", "Day 2: +112"]
-    expect has_overall(tab, "17%", 12) and luck_check(tab) == ["4 of the 4,096"]
-    expect score(tab).is_empty()
+    expect tab.is_visible(day_1_headline) and gains(tab) == ["Day 2: +112", "Day 1: +128"]
+    expect has_overall(tab, "17%", 12)
+    expect recent_luck(tab) == luck_ruled_out("12 pairs", "4 of the 4,096")
+    expect market_score(tab).is_empty()
     tab.reload()
   }
 }
@@ -77,26 +66,24 @@ test "an earlier day comes back into the check for luck" {
   tab = open_saved(
     [saved_day_77, saved_day_1] + [2, 3, 4, 5].map(seed => saved_day(u32(seed), [100; 12]))
   )
-  expect luck_check(tab) == ["67,108,864 of the 1,073,741,824"]
-  expect tab.has_text(css(".recent"), "That doesn't rule luck out.")
+  expect recent_luck(tab) == luck_not_ruled_out("30 pairs", "67,108,864 of the 1,073,741,824")
   ask_about(tab, "Day 4")
   tab.click("Remove it")
-  expect luck_check(tab) == ["1,048,576 of the 1,073,741,824"]
-  expect tab.has_text(css(".recent"), "So luck is a poor explanation.")
+  expect recent_luck(tab) == luck_ruled_out("30 pairs", "1,048,576 of the 1,073,741,824")
   expect has_overall(tab, "7%", 30)
-  expect rows(tab).map(row => row[5]) == ["11", "16", "12", "11", "17"]
+  expect rows(tab).map(row => row.miss) == ["17", "11", "12", "16", "11"]
 }
 
 test "market days leave the record as they're removed" {
   tab = open_saved([saved_day_77, saved_market_77, saved_day(5, [100; 12], kind: :market)])
-  expect score(tab) == ["Market days won: 1 of 2."]
+  expect market_score(tab) == ["Market days won: 1 of 2."]
   remove_shown(tab)
-  expect tab.is_visible("You beat the troll.") and score(tab) == ["Market days won: 1 of 1."]
+  expect tab.is_visible("You beat the troll.") and market_score(tab) == ["Market days won: 1 of 1."]
   expect has_overall(tab, "9%", 12)
   remove_shown(tab)
   expect tab.is_visible(day_77_headline)
     and tab.count(css(".history")) == 0
-    and score(tab).is_empty()
+    and market_score(tab).is_empty()
   tab.click("Work another day")
   expect tab.texts(css(".kinds button")) == ["Ordinary day", "Market day"]
   expect tab.texts(css(".kinds [aria-pressed=true]")) == ["Ordinary day"]
@@ -123,7 +110,7 @@ test "removing the only day leaves a newcomer's first screen" {
   tab.click("Work another day")
   tab.click("Open the bridge")
   appraise(tab, day_1_estimates)
-  expect rows(tab).map(row => row[0]) == ["Day 1", "Day 2"]
+  expect rows(tab).map(row => row.day) == ["Day 2", "Day 1"]
   expect tab.has_text(css(".history"), "Over 12 completed pairs,")
 }
 
@@ -147,7 +134,7 @@ test "when two tabs ask about the same day, only that day is removed" {
   tabs[0].click("Remove it")
   for tab in tabs {
     expect not is_asking(tab) and tab.is_visible(day_1_headline)
-    expect gains(tab) == ["Day 1 market, won: 0", "Day 2: +112"] and has_overall(tab, "8%", 12)
+    expect gains(tab) == ["Day 2: +112", "Day 1 market, won: 0"] and has_overall(tab, "8%", 12)
   }
 }
 
@@ -207,7 +194,7 @@ test "a tab that slept doesn't bring a removed day back when it saves" {
   asleep.click("Work another day")
   asleep.click("Open the bridge")
   close_early(asleep)
-  expect gains(asleep) == ["Day 1: +128", "Day 2: 0"]
+  expect gains(asleep) == ["Day 2: 0", "Day 1: +128"]
 }
 
 test "a removed day's link doesn't deal it again" {
@@ -230,7 +217,7 @@ test "a day can be removed from an old diary, which has no kinds and repeats a d
   tab.store(:local, "diary", older)
   tab.reload()
   remove_shown(tab)
-  expect gains(tab) == ["Day 1: +112", "Day 2: +128"]
+  expect gains(tab) == ["Day 2: +128", "Day 1: +112"]
 }
 
 // The other browser has never had the days that were removed.

@@ -1,7 +1,7 @@
 import test_tabs { BrowserTab, css, open_tab, wait }
 
 import ../helpers {
-  appraise, close_early, day_77_estimates, day_1_estimates, goods_shown, lift_tarp,
+  appraise, close_early, day_1_estimates, day_77_estimates, goods_shown, lift_tarp,
   market_77_worths, open_day_1_ledger, open_saved, progress, saved_day, start_day_1,
   wait_for_question, write_down,
 }
@@ -48,8 +48,7 @@ test "a whole day keeps its secret, and ends at a ledger that adds up" {
 test "closing early counts only the completed pairs" {
   tab = start_day_1()
   appraise(tab, day_1_estimates[..8])
-  tab.click("Close early")
-  tab.click("Close the bridge")
+  close_early(tab)
   expect headline(tab) == "The troll gained 54 coins merely by speaking first."
   expect totals(tab) == ["196", "250", "230", "24%", "14"]
   expect tab.has_text(css(".left-out"), "leaves out 4 carts whose twins you didn't appraise.")
@@ -149,8 +148,7 @@ test "another day can be put off, or begun" {
   tab.click("Work another day")
   tab.click("Open the bridge")
   expect progress(tab) == "Cart 1 of 12"
-  tab.click("Close early")
-  tab.click("Close the bridge")
+  close_early(tab)
   expect headline(tab) == "The troll can't settle up yet."
 }
 

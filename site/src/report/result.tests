@@ -2,7 +2,8 @@ import random
 import test_tabs { BrowserTab, css, open_tab }
 
 import ../helpers {
-  day_77_estimates, market_77_worths, market_77_off_by, open_saved, saved_day, saved_diary,
+  day_77_estimates, market_77_off_by, market_77_worths, market_score, open_saved, saved_day,
+  saved_diary,
 }
 import ../rules/day { Kind }
 
@@ -76,7 +77,7 @@ test "a day that's lost by leaning away from his numbers says so throughout" {
   expect tab.is_visible("The troll lost 96 coins by opening his mouth.")
   expect tab.texts(css(".chance b")) == ["64 of the 64"]
   expect tab.texts(css(".chance p")).join("").ends_with(no_sign)
-  expect tab.texts(css(".score")) == ["Market days won: 0 of 1."]
+  expect market_score(tab) == ["Market days won: 0 of 1."]
 }
 
 test "on any day, the result and the check for luck agree with the headline" {

@@ -1,8 +1,8 @@
 import test_tabs { BrowserTab, css, wait }
 
 import ../helpers {
-  appraise, day_1_estimates, market_77_worths, open_day_1_ledger, open_saved, saved_day,
-  start_day_1, wait_for_question, write_down,
+  appraise, close_early, day_1_estimates, market_77_worths, open_day_1_ledger, open_saved,
+  saved_day, start_day_1, wait_for_question, write_down,
 }
 
 with test_tabs
@@ -93,8 +93,7 @@ test "a card has the replies that were given, even one that the estimate contrad
   wait_for_question(tab)
   tab.click("Less")
   write_down(tab, "160")
-  tab.click("Close early")
-  tab.click("Close the bridge")
+  close_early(tab)
   expect tab.texts(css(".twins figcaption span")) == [
     "Cart 3: he shouted 58",
     "You said more, then 95",

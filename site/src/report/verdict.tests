@@ -1,7 +1,7 @@
 import random
 import test_tabs { BrowserTab, css, open_tab }
 
-import ../helpers { appraise, drifting, open_saved, saved_day, saved_diary }
+import ../helpers { appraise, close_early, drifting, open_saved, saved_day, saved_diary }
 import ../rules/day { Day }
 
 with test_tabs
@@ -46,8 +46,7 @@ test "closing the bridge shows the warning between the headline and the totals" 
   tab = open_tab("/?day=77")
   tab.click("Open the bridge")
   appraise(tab, drifting[..8])
-  tab.click("Close early")
-  tab.click("Close the bridge")
+  close_early(tab)
   expect tab.texts(css("h2 + .warning")) == [warning_of("2 of 2")]
   expect tab.count(css(".warning ~ .totals")) == 1
 }
