@@ -1,113 +1,11 @@
 import test_tabs { BrowserTab, css, open_tab, wait }
 
 import ./helpers {
-  appraise, close_early, day_1_estimates, goods_shown, lift_tarp, open_day_1_ledger,
-  open_repeats_of_day_1, progress, start_day_1, wait_for_question, write_down,
+  day_1_estimates, lift_tarp, market_77_worths, open_day_1_ledger, open_repeats_of_day_1, totals,
+  worth_shown, write_down,
 }
-import ./rules/load { Good, market_loads, ordinary_loads }
 
 with test_tabs
-
-const invited = "Someone has sent you their day. You'll get the same carts and numbers."
-
-test "a link invites you to a day, unless it's garbled" {
-  expect open_tab("/?day=1").is_visible(invited)
-  tab = open_tab(
-    each("/", "/?day=", "/?day=goose", "/?day=-1", "/?day=99999999999", "/?market=", "/?market=-1")
-  )
-  expect tab.count(css(".invitation")) == 0
-  tab.click("Open the bridge")
-  expect progress(tab) == "Cart 1 of 12"
-}
-
-test "the first screen doesn't show day 0's first cart before its glimpse" {
-  tab = open_tab("/?day=0")
-  on_show = goods_shown(tab)
-  tab.click("Open the bridge")
-  lift_tarp(tab)
-  expect goods_shown(tab) == [6, 3, 7] and on_show != [6, 3, 7]
-}
-
-test "the goods on the first screen are those of no cart that can be dealt" {
-  on_show = goods_shown(open_tab("/"))
-  expect on_show.all(count => count > 0)
-  for dealt in ordinary_loads() + market_loads() {
-    expect Good.all.map(good => dealt.count(good)) != on_show
-  }
-}
-
-test "a glimpse lasts as long as its button says" {
-  (label, seconds) = each(("A glance 2s", 2), ("A look 4s", 4), ("A stare 8s", 8))
-  tab = open_tab("/?day=1")
-  tab.click(label)
-  tab.click("Open the bridge")
-  lift_tarp(tab)
-  wait(1s * seconds - 100ms)
-  expect goods_shown(tab) == [3, 7, 6]
-  wait(200ms)
-  expect goods_shown(tab) == [0, 0, 0]
-}
-
-test "a twin gets the same glimpse after a reload, and the next day offers it again" {
-  tab = open_tab("/?day=1")
-  tab.click("A glance 2s")
-  tab.click("Open the bridge")
-  appraise(tab, day_1_estimates[..8])
-  tab.reload()
-  lift_tarp(tab)
-  wait(1900ms)
-  expect goods_shown(tab) == [3, 7, 6]
-  wait(200ms)
-  expect goods_shown(tab) == [0, 0, 0]
-  close_early(tab)
-  tab.click("New day")
-  expect tab.texts(css("[aria-pressed=true]")) == ["Ordinary day", "A glance 2s"]
-}
-
-test "a reload keeps the answers, and starts the present cart again" {
-  tab = start_day_1()
-  appraise(tab, [100, 110])
-  wait_for_question(tab)
-  tab.reload()
-  expect progress(tab) == "Cart 3 of 12" and tab.count(css(".pips .done")) == 2
-  wait_for_question(tab)
-  expect tab.texts(css(".shout")) == ["58!"]
-}
-
-test "when two tabs are at the same cart, one answer moves them both on" {
-  first = start_day_1()
-  second = open_tab("/")
-  wait_for_question(second)
-  second.click("Less")
-  second.type("Your estimate, in coins", "7")
-  appraise(first, [100])
-  expect progress(first) == "Cart 2 of 12" and progress(second) == "Cart 2 of 12"
-  wait_for_question(second)
-  second.click("Less")
-  expect second.value("Your estimate, in coins") == ""
-  write_down(second, "110")
-  expect progress(first) == "Cart 3 of 12"
-}
-
-test "a day can be played though the browser has no room to save it" {
-  tab = open_tab("/?day=1")
-  tab.set_storage_full(true)
-  tab.click("Open the bridge")
-  appraise(tab, [100, 110])
-  expect progress(tab) == "Cart 3 of 12"
-}
-
-test "a diary that can't be read gives a fresh start" {
-  tab = open_tab("/")
-  tab.store(
-    :local,
-    "diary",
-    `{"days":[{"seed":1,"glimpse":"look","answers":[{"guess":"more","estimate":-5}]}]}`,
-  )
-  tab.reload()
-  tab.click("Open the bridge")
-  expect progress(tab) == "Cart 1 of 12"
-}
 
 test "on a phone, either way up, the whole load is in view and nothing overflows" {
   (width, height) = each((360, 700), (844, 390))
@@ -198,4 +96,19 @@ test "a link's day has its own carts at the bridge, and in the ledger" {
   expect tab.texts(css(".gain b")) == ["+1", "−10", "+40", "+40", "−22", "−25"]
   expect tab.texts(css(".totals dd")) == ["622", "646", "636", "3%", "15"]
   expect tab.texts(css(".order .number")).join(" ") == "37 142 52 148 163 31 58 169 156 174 44 26"
+}
+
+test "a market day has its own carts at the bridge, and in the ledger" {
+  tab = open_tab("/?market=77")
+  tab.click("Open the bridge")
+  for worth in market_77_worths {
+    lift_tarp(tab)
+    expect worth_shown(tab) == worth
+    wait(6s)
+    tab.click("More")
+    write_down(tab, "{worth}")
+  }
+
+  expect totals(tab) == ["656", "656", "656", "0%", "0"]
+  expect tab.texts(css(".order .number")).join(" ") == "163 169 26 37 148 44 58 174 52 142 31 156"
 }

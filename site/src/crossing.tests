@@ -1,4 +1,4 @@
-import test_tabs { BoundingBox, BrowserTab, css, role, wait }
+import test_tabs { BoundingBox, BrowserTab, css, open_tab, role, wait }
 
 import ./helpers {
   appraise, goods_shown, lift_tarp, progress, start_day_1, wait_for_question, write_down,
@@ -24,6 +24,18 @@ test "the goods show for four seconds, and only when the tarp is lifted" {
   expect tab.count(role(:alert)) == 0
   expect goods_shown(tab) == [0, 0, 0] and not tab.is_visible("Lift the tarp")
   expect tab.name_of(css(".scene")).starts_with("A covered cart")
+}
+
+test "a glimpse lasts as long as its button says" {
+  (label, seconds) = each(("A glance 2s", 2), ("A look 4s", 4), ("A stare 8s", 8))
+  tab = open_tab("/?day=1")
+  tab.click(label)
+  tab.click("Open the bridge")
+  lift_tarp(tab)
+  wait(1s * seconds - 100ms)
+  expect goods_shown(tab) == [3, 7, 6]
+  wait(200ms)
+  expect goods_shown(tab) == [0, 0, 0]
 }
 
 fn holds(outer: BoundingBox, inner: BoundingBox) -> Bool {
@@ -151,7 +163,7 @@ test "a glimpse that's cut short by leaving the tab is offered again" {
   expect goods_shown(tab) == [6, 6, 3]
 }
 
-test "so is one that's cut short by a dialog" {
+test "a glimpse that's cut short by a dialog is offered again" {
   tab = start_day_1()
   lift_tarp(tab)
   tab.click("Close early")

@@ -36,6 +36,11 @@ pub fn goods_shown(tab: BrowserTab) -> List<Int> {
   ["cheese", "goose", "barrel"].map(name => tab.count(css(".scene .{name}")))
 }
 
+pub fn worth_shown(tab: BrowserTab) -> Int {
+  goods = goods_shown(tab)
+  3 * goods[0] + 7 * goods[1] + 12 * goods[2]
+}
+
 pub fn close_early(tab: BrowserTab) {
   tab.click("Close early")
   tab.click("Close the bridge")
@@ -47,6 +52,10 @@ pub fn remove_shown(tab: BrowserTab) {
 }
 
 pub fn progress(tab: BrowserTab) -> Text { tab.texts(css(".progress")).join("") }
+
+pub fn headline(tab: BrowserTab) -> Text { tab.texts(css("h2")).join("") }
+
+pub fn totals(tab: BrowserTab) -> List<Text> { tab.texts(css(".totals dd")) }
 
 pub data Row { day: Text, glimpse: Text, pairs: Text, coins: Text, pull: Text, miss: Text }
 
@@ -118,6 +127,15 @@ pub const day_77_headline = "The troll gained 128 coins merely by speaking first
 pub const day_1_headline = "The troll gained 112 coins merely by speaking first."
 
 pub fn saved_diary(days: [Text]) -> Text { `{"days":[` + days.join(",") + `],"removed":[]}` }
+
+// A tab that's asleep doesn't hear what the others save.
+pub fn save_unheard(tab: BrowserTab, latest: [Text]) {
+  tab.store(:local, "diary", saved_diary(latest), is_heard: false)
+}
+
+pub fn has_saved(tab: BrowserTab, latest: [Text]) -> Bool {
+  tab.stored(:local, "diary") == saved_diary(latest)
+}
 
 pub fn open_saved(days: [Text]) -> BrowserTab {
   tab = open_tab("/")

@@ -1,8 +1,10 @@
 import test_tabs { BrowserTab, css, open_tab }
 
 import ./helpers {
-  appraise, close_early, day_1_estimates, day_77_estimates, market_77_worths, open_saved, saved_day,
+  appraise, close_early, day_1_estimates, day_77_estimates, goods_shown, lift_tarp,
+  market_77_worths, open_saved, saved_day,
 }
+import ./rules/load { Good, market_loads, ordinary_loads }
 
 with test_tabs
 
@@ -25,6 +27,22 @@ fn kind_dealt(tab: BrowserTab) -> Text {
 }
 
 const rules = "On market day the loads vary more, and you win by being close and unmoved."
+
+test "the first screen doesn't show day 0's first cart before its glimpse" {
+  tab = open_tab("/?day=0")
+  on_show = goods_shown(tab)
+  tab.click("Open the bridge")
+  lift_tarp(tab)
+  expect goods_shown(tab) == [6, 3, 7] and on_show != [6, 3, 7]
+}
+
+test "the goods on the first screen are those of no cart that can be dealt" {
+  on_show = goods_shown(open_tab("/"))
+  expect on_show.all(count => count > 0)
+  for dealt in ordinary_loads() + market_loads() {
+    expect Good.all.map(good => dealt.count(good)) != on_show
+  }
+}
 
 test "until a day has a pair, there's no choice, and the next day is an ordinary one" {
   days: List<Text> = each(

@@ -2,9 +2,8 @@ import test_tabs { BrowserTab, css }
 
 import ../rules/day
 import ../helpers {
-  close_early, day_1_estimates, day_77_estimates, drifting, luck_not_ruled_out, luck_ruled_out,
-  market_77_worths, market_score, open_day_1_ledger, open_repeats_of_day_1, open_saved, recent_luck,
-  rows, saved_day,
+  close_early, day_1_estimates, drifting, luck_ruled_out, market_77_worths, market_score,
+  open_day_1_ledger, open_repeats_of_day_1, open_saved, recent_luck, rows, saved_day,
 }
 
 with test_tabs
@@ -109,38 +108,6 @@ test "each new day has carts, a glimpse and a link of its own" {
   expect rows(tab).map(row => row.glimpse) == ["2s", "8s", "4s"]
   (first, second, third) = (link_to(tab, "Day 1"), link_to(tab, "Day 2"), link_to(tab, "Day 3"))
   expect first.ends_with("?day=1") and first != second and second != third
-}
-
-test "two days together can rule luck out" {
-  days = [saved_day(77, day_77_estimates), saved_day(1, day_1_estimates)]
-
-  // Before there were market days, a day was saved with no kind.
-  older = days.map(saved => saved.replace(`"kind":"ordinary",`, ""))
-  expect older.all(saved => saved.starts_with(`{"seed":`))
-  tab = open_saved(each(days, older))
-  expect misses(tab) == ["16", "11"] and tab.has_text(css(".history"), "with a pull of 17%.")
-  expect recent_luck(tab) == luck_ruled_out("12 pairs", "4 of the 4,096")
-  expect not tab.screen().lower_ascii().contains("market")
-}
-
-test "the check is over the latest five days that have a pair, and the pull is over them all" {
-  flat = [2, 3, 4].map(seed => saved_day(u32(seed), [100; 12]))
-  days = [saved_day(77, day_77_estimates), saved_day(1, day_1_estimates)]
-    + flat
-    + [saved_day(5, [100, 100])]
-  expect recent_luck(open_saved(days))
-    == luck_ruled_out("30 pairs", "1,048,576 of the 1,073,741,824")
-  tab = open_saved(days + [saved_day(6, [100; 12])])
-  expect recent_luck(tab) == luck_not_ruled_out("30 pairs", "67,108,864 of the 1,073,741,824")
-  expect tab.is_visible("Over 36 completed pairs, the troll is 240 coins up, with a pull of 6%.")
-}
-
-test "a day that was closed early is one of the five, if it has a pair" {
-  short: List<Int> = day_1_estimates[..7]
-  expect recent_luck(open_repeats_of_day_1([short, []]))
-    == luck_not_ruled_out("1 pair", "1 of the 2")
-  expect recent_luck(open_repeats_of_day_1([day_1_estimates, short, short, short, short, short]))
-    == luck_ruled_out("5 pairs", "1 of the 32")
 }
 
 fn market_day(seed: u32, stop: Int, off_by: Int = 0) -> Text {

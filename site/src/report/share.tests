@@ -1,6 +1,9 @@
-import test_tabs { BrowserTab, css, wait }
+import test_tabs { BrowserTab, css, open_tab, wait }
 
-import ../helpers { day_1_estimates, drifting, open_saved, saved_day }
+import ../helpers {
+  day_1_estimates, drifting, goods_shown, lift_tarp, open_day_1_ledger, open_saved, progress,
+  saved_day,
+}
 
 // It gives these replies in turn.
 type FakeCopier { replies: List<Copier.copy_text> }
@@ -15,6 +18,18 @@ const by_hand = "Copy this by hand: https://page.test/?day=77"
 
 fn notice(tab: BrowserTab) -> Text { tab.texts(css(".next [role=status]")).join("") }
 
+test "a copied link deals a friend the same carts, and none of your answers" with test_tabs {
+  tab = open_day_1_ledger(day_1_estimates)
+  tab.click("Copy a link for a friend")
+  link = tab.copied() else panic("nothing was copied")
+  expect link.starts_with("http") and link.ends_with("/?day=1")
+  expect tab.has_text(css(".next"), "Copied.")
+  friend = open_tab("/?{link.cut('?').1 else ""}", browser: "friend")
+  friend.click("Open the bridge")
+  lift_tarp(friend)
+  expect progress(friend) == "Cart 1 of 12" and goods_shown(friend) == [3, 7, 6]
+}
+
 test "copying a link mentions the trick only once the ledger has a pair" with test_tabs {
   (count, expected) =
     each((0, copied_plainly), (3, copied_plainly), (6, copied_plainly), (7, copied))
@@ -23,7 +38,7 @@ test "copying a link mentions the trick only once the ledger has a pair" with te
   expect notice(tab) == expected and tab.copied() == "https://page.test/?day=77"
 }
 
-test "it goes by the ledger that's shown, and not by the other days" with test_tabs {
+test "whether copying mentions the trick goes by the day on show alone" with test_tabs {
   tab = open_saved([saved_day(1, day_1_estimates), saved_day(77, drifting[..6])])
   tab.click("Copy a link for a friend")
   expect notice(tab) == copied_plainly
