@@ -32,6 +32,14 @@ pub fn appraise(tab: BrowserTab, estimates: [Int], glimpse: Duration = 4s) {
   }
 }
 
+// Works a link's day, and then opens the page with no link.
+pub fn work(tab: BrowserTab, link: Str, estimates: [Int]) {
+  tab.visit("/?{link}")
+  tab.click("Open the bridge")
+  appraise(tab, estimates)
+  tab.visit("/")
+}
+
 pub fn goods_shown(tab: BrowserTab) -> List<Int> {
   ["cheese", "goose", "barrel"].map(name => tab.count(css(".scene .{name}")))
 }
@@ -123,6 +131,7 @@ pub const saved_day_77 = saved_day(77, day_77_estimates)
 pub const saved_day_1 = saved_day(1, day_1_estimates)
 pub const saved_market_77 = saved_day(77, market_77_worths, kind: :market)
 
+pub const no_pair_headline = "The troll can't settle up yet."
 pub const day_77_headline = "The troll gained 128 coins merely by speaking first."
 pub const day_1_headline = "The troll gained 112 coins merely by speaking first."
 

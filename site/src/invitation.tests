@@ -2,8 +2,8 @@
 import test_tabs { css, open_tab }
 
 import ./helpers {
-  close_early, day_1_estimates, has_saved, open_day_1_ledger, open_saved, progress, save_unheard,
-  saved_day, totals,
+  close_early, day_1_estimates, day_1_headline, has_saved, open_day_1_ledger, open_saved, progress,
+  remove_shown, save_unheard, saved_day, saved_day_77, totals,
 }
 
 with test_tabs
@@ -44,7 +44,7 @@ test "a link's day that another tab has played meanwhile isn't dealt again" {
   save_unheard(tab, latest)
   tab.click("Open the bridge")
   expect has_saved(tab, latest)
-  expect tab.is_visible("The troll gained 112 coins merely by speaking first.")
+  expect tab.is_visible(day_1_headline)
 }
 
 test "a day under way comes before a friend's link, which is offered afterward" {
@@ -55,4 +55,14 @@ test "a day under way comes before a friend's link, which is offered afterward" 
   tab.click("Work another day")
   tab.click("Open the bridge")
   expect has_saved(tab, [saved_day(2, [100]), saved_day(1, [], is_closed: false)])
+}
+
+test "an invitation stays in the address while another day is read and removed" {
+  tab = open_saved([saved_day_77])
+  tab.visit("/?market=77")
+  tab.click("Back to the ledger")
+  remove_shown(tab)
+  expect tab.address() == "/?market=77"
+  expect tab.texts(css(".invitation"))
+    == ["Someone has sent you their market day. You'll get the same carts and numbers."]
 }

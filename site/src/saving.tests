@@ -48,6 +48,20 @@ test "a day can be played though the browser has no room to save it" {
   expect progress(tab) == "Cart 3 of 12"
 }
 
+test "the page says that it couldn't save, until there's room for the whole day again" {
+  not_saved = "Your changes couldn't be saved on this device."
+  tab = open_tab("/?day=77")
+  tab.set_storage_full(true)
+  tab.click("Open the bridge")
+  appraise(tab, [100])
+  expect progress(tab) == "Cart 2 of 12" and tab.screen().contains(not_saved)
+  tab.set_storage_full(false)
+  appraise(tab, [125])
+  expect not tab.screen().contains(not_saved)
+  tab.reload()
+  expect progress(tab) == "Cart 3 of 12"
+}
+
 test "when two tabs are at the same cart, one answer moves them both on" {
   first = start_day_1()
   second = open_tab("/")
@@ -158,6 +172,19 @@ test "the first screen owns up to a diary that can't be read, until a new day ha
       tab.click("New day")
     },
   )
+}
+
+test "a second diary that can't be read is set aside without replacing the first" {
+  tab = open_tab("/")
+  for garbled in ["one", "two"] {
+    tab.store(:local, "diary", garbled)
+    tab.reload()
+    expect tab.is_visible(notice)
+    tab.click("Open the bridge")
+  }
+
+  expect tab.stored(:local, "diary.unread") == "one"
+  expect tab.stored(:local, "diary.unread.2") == "two"
 }
 
 test "however a diary is damaged, the player gets either their days or a notice" {

@@ -2,8 +2,9 @@
 import test_tabs { BrowserTab, css, open_tab, wait }
 
 import ./helpers {
-  appraise, close_early, day_1_estimates, headline, lift_tarp, market_77_worths, open_day_1_ledger,
-  open_saved, progress, saved_day, start_day_1, totals, wait_for_question, worth_shown, write_down,
+  appraise, close_early, day_1_estimates, day_1_headline, headline, lift_tarp, market_77_worths,
+  no_pair_headline, open_day_1_ledger, open_saved, progress, saved_day, start_day_1, totals,
+  wait_for_question, worth_shown, write_down,
 }
 import ./rules/day { Kind }
 
@@ -28,7 +29,7 @@ test "a whole day keeps its secret, and ends at a ledger that adds up" {
   }
 
   expect gives_secret_away(tab) and tab.is_focused(css("h2"))
-  expect headline(tab) == "The troll gained 112 coins merely by speaking first."
+  expect headline(tab) == day_1_headline
   expect tab.texts(css(".totals dt"))
     == ["After low numbers", "After high numbers", "True worth", "The troll's pull", "Your miss"]
   expect totals(tab) == ["578", "690", "670", "16%", "16"]
@@ -56,7 +57,7 @@ test "the secret is kept at each step of a twin's crossing, and when you're aske
 
 test "with no completed pair there's no pull, and the secret is kept" {
   tab = open_day_1_ledger(day_1_estimates[..each(0, 1, 6)])
-  expect headline(tab) == "The troll can't settle up yet."
+  expect headline(tab) == no_pair_headline
   expect totals(tab).is_empty() and not gives_secret_away(tab)
 }
 
@@ -100,12 +101,12 @@ test "a newcomer can work a market day from a link, and it keeps its secret" {
   tab.reload()
   always(() => not gives_secret_away(tab), () => appraise(tab, market_77_worths[3..6]))
   close_early(tab)
-  expect headline(tab) == "The troll can't settle up yet." and totals(tab).is_empty()
+  expect headline(tab) == no_pair_headline and totals(tab).is_empty()
   tab.click("Copy a link for a friend")
   expect tab.copied() == "https://page.test/?market=77" and not gives_secret_away(tab)
 
   tab.visit("/?market=77")
-  expect headline(tab) == "The troll can't settle up yet."
+  expect headline(tab) == no_pair_headline
   tab.click("New day")
   expect tab.count(css(".invitation")) == 0
 

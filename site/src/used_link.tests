@@ -2,14 +2,12 @@ import random
 import test_tabs { BrowserTab, css, open_tab }
 
 import ./helpers {
-  appraise, close_early, day_1_headline, day_77_estimates, day_77_headline, open_saved, progress,
-  remove_shown, rows, saved_day_1, saved_day_77, saved_diary, saved_market_77,
+  appraise, close_early, day_1_headline, day_77_estimates, day_77_headline, no_pair_headline,
+  open_saved, progress, remove_shown, rows, saved_day_1, saved_day_77, saved_diary, saved_market_77,
 }
 import ./rules/day { Kind }
 
 with test_tabs
-
-const no_pair = "The troll can't settle up yet."
 
 const used = "You've already had this link's day, and it can't be worked again."
 const used_at_gate = used + " Opening the bridge deals different carts."
@@ -41,7 +39,7 @@ test "a link to a removed day shows the first screen, and says that the carts wi
   expect progress(tab) == "Cart 1 of 12" and not has_notice(tab)
   close_early(tab)
   tab.reload()
-  expect tab.is_visible(no_pair) and not has_notice(tab)
+  expect tab.is_visible(no_pair_headline) and not has_notice(tab)
 }
 
 test "a link's day has no notice when it's just been worked, and a day under way comes first" {
@@ -58,7 +56,7 @@ test "a link's day has no notice when it's just been worked, and a day under way
   expect progress(tab) == "Cart 4 of 12" and not has_notice(tab)
   close_early(tab)
   for _ in 0..2 {
-    expect tab.is_visible(no_pair) and not has_notice(tab)
+    expect tab.is_visible(no_pair_headline) and not has_notice(tab)
     tab.reload()
   }
 }
@@ -82,6 +80,40 @@ test "the notice follows the player to the first screen, and never to another da
   expect tab.is_visible(used_at_gate)
   tab.click("Back to the ledger")
   expect tab.is_visible(day_1_headline) and not has_notice(tab) and tab.address() == "/"
+}
+
+test "a link's ledger outlasts keeping its day, a reload, and another tab's removal of another" {
+  tab = open_saved([saved_day_77, saved_day_1])
+  tab.visit("/?day=77")
+  tab.click("Remove this day")
+  tab.click("Keep it")
+  tab.reload()
+  expect tab.is_visible(day_77_headline) and tab.is_visible(used) and rows(tab).size == 2
+  remove_shown(open_tab("/"))
+  expect tab.address() == "/?day=77" and tab.is_visible(day_77_headline) and tab.is_visible(used)
+  expect not tab.is_visible("All your days")
+}
+
+test "when another tab removes the link's day, this one goes to the first screen" {
+  tab = open_saved([saved_day_77, saved_day_1])
+  tab.visit("/?day=77")
+  other = open_tab("/")
+  other.click("Day 1")
+  remove_shown(other)
+  expect tab.is_visible(used_at_gate)
+  tab.click("Back to the ledger")
+  expect tab.is_visible(day_1_headline) and not has_notice(tab) and tab.address() == "/"
+}
+
+test "a day that another tab begins takes a used link out of the address" {
+  tab = open_saved([saved_day_77, saved_day_1])
+  tab.visit("/?day=77")
+  other = open_tab("/")
+  other.click("New day")
+  other.click("Open the bridge")
+  expect progress(tab) == "Cart 1 of 12" and tab.address() == "/"
+  close_early(other)
+  expect tab.is_visible(no_pair_headline) and not has_notice(tab)
 }
 
 test "in a small window, the notice has the focus and is in view" {

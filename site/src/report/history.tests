@@ -2,8 +2,9 @@ import test_tabs { BrowserTab, css }
 
 import ../rules/day
 import ../helpers {
-  close_early, day_1_estimates, drifting, luck_ruled_out, market_77_worths, market_score,
-  open_day_1_ledger, open_repeats_of_day_1, open_saved, recent_luck, rows, saved_day,
+  close_early, day_1_estimates, day_1_headline, day_77_headline, drifting, luck_ruled_out,
+  market_77_worths, market_score, no_pair_headline, open_day_1_ledger, open_repeats_of_day_1,
+  open_saved, recent_luck, rows, saved_day, saved_day_1, saved_day_77, saved_market_77,
 }
 
 with test_tabs
@@ -77,10 +78,23 @@ test "days sort by their miss, as a number" {
 
 test "an earlier day's ledger can be read again" {
   tab = open_repeats_of_day_1([day_1_estimates, [100, 100]])
-  expect tab.is_visible("The troll can't settle up yet.")
+  expect tab.is_visible(no_pair_headline)
   tab.click("Day 1")
-  expect tab.is_visible("The troll gained 112 coins merely by speaking first.")
+  expect tab.is_visible(day_1_headline)
   expect tab.is_focused(css("h2")) and tab.attribute("Day 1", "aria-current") == "true"
+}
+
+test "picking a day keeps the table's order, and starts that day's ledger afresh" {
+  tab = open_saved([saved_day_77, saved_market_77, saved_day_1])
+  by_coins: List<Text> = ["Day 2 market, won", "Day 3", "Day 1"]
+  tab.click("Coins")
+  expect rows(tab).map(row => row.day) == by_coins
+  tab.click("Day 2")
+  expect rows(tab).map(row => row.day) == by_coins
+  tab.click("Sort the goods")
+  expect tab.is_checked("Sort the goods")
+  tab.click("Day 1")
+  expect tab.is_visible(day_77_headline) and not tab.is_checked("Sort the goods")
 }
 
 test "there's no table for a single day, or for days without a pair" {

@@ -3,18 +3,12 @@ import test_tabs { BrowserTab, css, open_tab }
 
 import ../helpers {
   appraise, close_early, day_1_estimates, day_1_headline, day_77_estimates, day_77_headline,
-  luck_not_ruled_out, luck_ruled_out, market_77_worths, market_score, open_saved, recent_luck,
-  remove_shown, rows, saved_day, saved_day_1, saved_day_77, saved_diary, saved_market_77,
+  luck_not_ruled_out, luck_ruled_out, market_77_worths, market_score, no_pair_headline, open_saved,
+  recent_luck, remove_shown, rows, saved_day, saved_day_1, saved_day_77, saved_diary,
+  saved_market_77, work,
 }
 
 with test_tabs
-
-fn work(tab: BrowserTab, link: Str, estimates: [Int]) {
-  tab.visit("/?{link}")
-  tab.click("Open the bridge")
-  appraise(tab, estimates)
-  tab.visit("/")
-}
 
 fn ask_about(tab: BrowserTab, day_name: Str) {
   tab.click(day_name)
@@ -123,7 +117,7 @@ test "a day with no pair can be removed, once it's closed" {
   appraise(tab, [100, 100])
   expect not tab.is_visible("Remove this day")
   close_early(tab)
-  expect tab.is_visible("The troll can't settle up yet.")
+  expect tab.is_visible(no_pair_headline)
   remove_shown(tab)
   expect tab.is_visible(day_77_headline) and tab.count(css(".history")) == 0
 }

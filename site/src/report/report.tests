@@ -1,8 +1,8 @@
-import test_tabs { css }
+import test_tabs { css, open_tab }
 
 import ../helpers {
-  appraise, close_early, day_1_estimates, day_77_estimates, headline, open_day_1_ledger, open_saved,
-  saved_day, start_day_1, totals,
+  appraise, close_early, day_1_estimates, day_77_estimates, day_77_headline, headline,
+  open_day_1_ledger, open_saved, saved_day, start_day_1, totals, work,
 }
 
 with test_tabs
@@ -19,7 +19,7 @@ test "closing early counts only the completed pairs" {
 // After seven carts, only the second and the seventh count.
 test "the miss is over the carts of completed pairs" {
   whole = open_saved([saved_day(77, day_77_estimates)])
-  expect headline(whole) == "The troll gained 128 coins merely by speaking first."
+  expect headline(whole) == day_77_headline
   expect totals(whole)[3..] == ["18%", "11"]
   expect totals(open_saved([saved_day(77, day_77_estimates[..7])]))[4] == "15"
 }
@@ -53,4 +53,12 @@ test "the troll's remark suits his pull" {
   )
   tab = open_day_1_ledger([100, 100, 100, 100, 100, 100, after_high, 100])
   expect tab.texts(css(".verdict figcaption")) == ["“{remark}”"]
+}
+
+test "the greatest gain is added up, though not all of its coins can be drawn" {
+  tab = open_tab("/")
+  work(tab, "day=77", [0, 252, 252, 252, 0, 0, 0, 0, 252, 252, 252, 0])
+  expect headline(tab) == "The troll gained 1,512 coins merely by speaking first."
+  expect totals(tab) == ["0", "1512", "666", "215%", "126"]
+  expect tab.texts(css(".chance b")) == ["1 of the 64"] and tab.count(css(".coin")) == 150
 }

@@ -1,7 +1,9 @@
 import random
 import test_tabs { BrowserTab, css, open_tab }
 
-import ../helpers { appraise, close_early, drifting, open_saved, saved_day, saved_diary }
+import ../helpers {
+  appraise, close_early, drifting, no_pair_headline, open_saved, saved_day, saved_diary,
+}
 import ../rules/day { Day }
 
 with test_tabs
@@ -39,7 +41,7 @@ test "an even day has no warning, though it's closed early" {
 
 test "a day with no pair has no warning" {
   tab = open_saved([saved_day(77, drifting[..6])])
-  expect tab.is_visible("The troll can't settle up yet.") and not tab.screen().contains("uneven")
+  expect tab.is_visible(no_pair_headline) and not tab.screen().contains("uneven")
 }
 
 test "closing the bridge shows the warning between the headline and the totals" {
