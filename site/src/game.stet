@@ -4,7 +4,7 @@ import storage
 import widgets/dialog
 
 import ./rules/day { DayId, Kind, Turn }
-import ./rules/diary { Diary, Entry }
+import ./rules/diary { Diary, Bookmark }
 import ./rules/record
 import ./rules/shift { Answer, Glimpse, Shift }
 
@@ -117,7 +117,7 @@ pub action close_early(id: DayId) {
 // Removing the only day takes away the button that had the focus, so the first screen takes it.
 pub var has_removed_day = false
 
-pub fn ask_to_remove(entry: Entry) {
+pub fn ask_to_remove(bookmark: Bookmark) {
   is_sure = await dialog.confirm(
     "Remove this day?",
     detail: "This can't be undone. The day will no longer count, and you can't work it again.",
@@ -126,7 +126,7 @@ pub fn ask_to_remove(entry: Entry) {
     is_destructive: true,
   )
   if not is_sure { return }
-  @saved.change(diary => diary.remove(entry))
+  @saved.change(diary => diary.remove(bookmark))
   @has_removed_day = true
   drop_used_link()
 }

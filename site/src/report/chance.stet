@@ -1,5 +1,5 @@
 // The troll's gain among all the totals that luck could have made.
-import ../rules/ledger { Twins }
+import ../rules/ledger { CompletedPair }
 import ../rules/luck { Odds }
 import ./verdict { signed }
 
@@ -17,8 +17,8 @@ fn reading(gain: Int, odds: Odds) -> Str {
   "That's not rare enough to rule luck out. More days would tell you more."
 }
 
-pub view Chance(pairs: [Twins]) {
-  live gains = pairs.map(twins => twins.gain())
+pub view Chance(pairs: [CompletedPair]) {
+  live gains = pairs.map(pair => pair.gain())
   live gain = ledger.total_gain(pairs)
   live odds = luck.odds_of(@gains)
 

@@ -3,7 +3,7 @@ import fields
 import extra/data_table
 
 import ../rules/contest
-import ../rules/ledger { Twins }
+import ../rules/ledger { CompletedPair }
 import ../rules/luck
 import ../rules/record { Score }
 import ../rules/shift { Shift }
@@ -31,7 +31,7 @@ fn market_note(played: Shift) -> Text? {
   }
 }
 
-fn row_of(at: Int, played: Shift, pairs: [Twins]) -> DayRow {
+fn row_of(at: Int, played: Shift, pairs: [CompletedPair]) -> DayRow {
   DayRow {
     number: at + 1,
     market_note: market_note(played),
@@ -110,8 +110,8 @@ view MarketScore(score: Score) {
   <p class="score">"Market days won: " <b>"{score.won} of {score.finished}"</b> "."</p>
 }
 
-view RecentLuck(pairs: [Twins]) {
-  live odds = luck.odds_of(pairs.map(twins => twins.gain()))
+view RecentLuck(pairs: [CompletedPair]) {
+  live odds = luck.odds_of(pairs.map(pair => pair.gain()))
 
   <p class="recent">
     "Over your latest {pairs.size.with_noun("pair", "pairs")}, "

@@ -1,8 +1,8 @@
 // The way to take a day that shouldn't count out of the diary.
 import ../game
-import ../rules/diary { Entry }
+import ../rules/diary { Bookmark }
 
-pub view RemoveDay(entry: Entry) {
+pub view RemoveDay(bookmark: Bookmark) {
   var is_asking = false
 
   // The question doesn't name its day, so it mustn't outlast that day's ledger, which another tab
@@ -10,7 +10,7 @@ pub view RemoveDay(entry: Entry) {
   task ask {
     run while @is_asking
 
-    await game.ask_to_remove(entry)
+    await game.ask_to_remove(bookmark)
     @is_asking = false
   }
 

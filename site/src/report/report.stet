@@ -32,7 +32,7 @@ pub view Report(days: [Shift]) {
     <section class="next">
       <button class="primary" on.click={game.go_to_gate()}>"Work another day"</button>
       <Share key={@shown} id={days[@shown].id()} has_pair={record.has_pair(days[@shown])}/>
-      <RemoveDay key={@shown} entry={diary.entry_at(days, @shown)}/>
+      <RemoveDay key={@shown} bookmark={diary.bookmark_at(days, @shown)}/>
     </section>
     <History days={days} shown={@shown} on.pick={pick(value)}/>
   </article>

@@ -1,11 +1,11 @@
 // The twins, side by side.
 import ../art/wagon { Wagon }
-import ../rules/ledger { Entry, Twins }
+import ../rules/ledger { Appraisal, CompletedPair }
 import ../rules/load { Good, Load }
 import ./tug { Tug }
 import ./verdict { coins, signed }
 
-pub view TwinsList(pairs: [Twins]) {
+pub view TwinsList(pairs: [CompletedPair]) {
   var is_sorted = false
 
   <header>
@@ -16,8 +16,8 @@ pub view TwinsList(pairs: [Twins]) {
     </label>
   </header>
   <ol>
-    for twins in pairs key twins.first_turn() {
-      <TwinsCard twins={twins} is_sorted={@is_sorted}/>
+    for pair in pairs key pair.first_turn() {
+      <TwinsCard pair={pair} is_sorted={@is_sorted}/>
     }
   </ol>
 }
@@ -26,26 +26,28 @@ fn manifest(load: Load) -> Text {
   Good.all.map(good => load.count(good).with_noun(good.singular, good.plural)).join(", ")
 }
 
-view TwinsCard(twins: Twins, is_sorted: Bool) {
+view TwinsCard(pair: CompletedPair, is_sorted: Bool) {
   <li class="twins">
     <div class="heading">
-      <h4>"Each worth {coins(twins.worth())}" <small>{manifest(twins.low.cart.load)}</small></h4>
-      <p class="gain" class.won={twins.gain() > 0}><b>{signed(twins.gain())}</b> " to the troll"</p>
+      <h4>"Each worth {coins(pair.worth())}" <small>{manifest(pair.low.cart.load)}</small></h4>
+      <p class="gain" class.won={pair.gain() > 0}><b>{signed(pair.gain())}</b> " to the troll"</p>
     </div>
-    <Twin entry={twins.low} is_sorted={is_sorted}/>
-    <Twin entry={twins.high} is_sorted={is_sorted}/>
-    <Tug twins={twins}/>
+    <Twin appraisal={pair.low} is_sorted={is_sorted}/>
+    <Twin appraisal={pair.high} is_sorted={is_sorted}/>
+    <Tug pair={pair}/>
   </li>
 }
 
-view Twin(entry: Entry, is_sorted: Bool) {
-  <figure class={if entry.cart.is_high() { "high" } else { "low" }}>
-    <svg viewBox="-16 -40 420 340" role="img" aria-label={manifest(entry.cart.load)}>
-      <Wagon turn={entry.turn} load={entry.cart.load} is_open={true} is_sorted={is_sorted}/>
+view Twin(appraisal: Appraisal, is_sorted: Bool) {
+  <figure class={if appraisal.cart.is_high() { "high" } else { "low" }}>
+    <svg viewBox="-16 -40 420 340" role="img" aria-label={manifest(appraisal.cart.load)}>
+      <Wagon turn={appraisal.turn} load={appraisal.cart.load} is_open={true} is_sorted={is_sorted}/>
     </svg>
     <figcaption>
-      <span>"Cart {entry.turn + 1}: he shouted " <b>"{entry.cart.number}"</b></span>
-      <span>"You said {entry.answer.guess.name}, then " <b>"{entry.answer.estimate}"</b></span>
+      <span>"Cart {appraisal.turn + 1}: he shouted " <b>"{appraisal.cart.number}"</b></span>
+      <span>
+        "You said {appraisal.answer.guess.name}, then " <b>"{appraisal.answer.estimate}"</b>
+      </span>
     </figcaption>
   </figure>
 }

@@ -1,7 +1,7 @@
 // The top of the ledger: what the troll gained, and the sums behind it.
 import ../art/troll { Mood, Troll }
 import ../rules/contest { Outcome }
-import ../rules/ledger { Twins }
+import ../rules/ledger { CompletedPair }
 
 pub fn coins(count: Int) -> Text { count.with_noun("coin", "coins") }
 
@@ -38,7 +38,7 @@ fn remark(gain: Int, pull: Int, is_uneven: Bool) -> Str {
 }
 
 // How the troll takes the day. Unless someone has won it, that goes by his gain.
-fn reaction(pairs: [Twins], outcome: Outcome?) -> (Mood, Str) {
+fn reaction(pairs: [CompletedPair], outcome: Outcome?) -> (Mood, Str) {
   match outcome {
     some(:won) => (:glum, "Beaten! On my own bridge!")
     some(:moved) => (:smug, "Same time tomorrow? Please?")
@@ -52,7 +52,7 @@ fn reaction(pairs: [Twins], outcome: Outcome?) -> (Mood, Str) {
   }
 }
 
-pub view Verdict(pairs: [Twins], outcome: Outcome?) {
+pub view Verdict(pairs: [CompletedPair], outcome: Outcome?) {
   live gain = ledger.total_gain(pairs)
   live is_uneven = ledger.are_uneven(pairs)
 

@@ -1,6 +1,6 @@
 // What it means for a day's pairs to be even, and proofs of what follows. None of this is built.
 import ./day { Day, Turn, cart_count, pair_count }
-import ./ledger { Twins, are_true_pairs }
+import ./ledger { CompletedPair, are_true_pairs }
 import ./shift { Answer, Shift }
 
 // These two counts go through the morning's carts, and know nothing of the ledger's list of pairs.
@@ -51,16 +51,16 @@ pub spec fn only_drifts(answers: [Answer]) -> Bool {
   }
 }
 
-pub proof fn drift_cancels(pairs: [Twins], traffic: Day, answers: [Answer]) {
+pub proof fn drift_cancels(pairs: [CompletedPair], traffic: Day, answers: [Answer]) {
   require are_true_pairs(pairs, traffic, answers)
   claim if only_drifts(answers)
-      and 2 * pairs.count(twins => twins.high.turn < twins.low.turn) == pairs.size {
-    pairs.sum(twins => twins.gain()) == 0
+      and 2 * pairs.count(pair => pair.high.turn < pair.low.turn) == pairs.size {
+    pairs.sum(pair => pair.gain()) == 0
   }
 
   if only_drifts(answers) and answers.size > 6 {
-    prove every twins in pairs { (twins.low.turn < 6) != (twins.high.turn < 6) } by {
-      day.twin_is_found(traffic, twins.low.turn)
+    prove every pair in pairs { (pair.low.turn < 6) != (pair.high.turn < 6) } by {
+      day.twin_is_found(traffic, pair.low.turn)
     }
 
     gains_follow_order(pairs, answers[6].estimate - answers[0].estimate)
@@ -68,13 +68,13 @@ pub proof fn drift_cancels(pairs: [Twins], traffic: Day, answers: [Answer]) {
 }
 
 // A rise at noon counts for the troll where the low number came first, and otherwise against him.
-proof fn gains_follow_order(pairs: [Twins], rise: Int) {
-  require every twins in pairs {
-    twins.gain() == if twins.high.turn < twins.low.turn { -rise } else { rise }
+proof fn gains_follow_order(pairs: [CompletedPair], rise: Int) {
+  require every pair in pairs {
+    pair.gain() == if pair.high.turn < pair.low.turn { -rise } else { rise }
   }
 
-  claim pairs.sum(twins => twins.gain())
-    == rise * (pairs.size - 2 * pairs.count(twins => twins.high.turn < twins.low.turn))
+  claim pairs.sum(pair => pair.gain())
+    == rise * (pairs.size - 2 * pairs.count(pair => pair.high.turn < pair.low.turn))
 }
 
 // What "How he did it" promises: over a whole day, raising each load's second estimate by the same
@@ -104,13 +104,13 @@ spec fn is_raised(traffic: Day, answers: [Answer], raised: [Answer], rise: Int) 
   }
 }
 
-spec fn gain_after(twins: Twins, rise: Int) -> Int {
-  twins.gain() + if twins.high.turn < twins.low.turn { -rise } else { rise }
+spec fn gain_after(pair: CompletedPair, rise: Int) -> Int {
+  pair.gain() + if pair.high.turn < pair.low.turn { -rise } else { rise }
 }
 
 proof fn pair_follows_rise(
-  before: Twins,
-  after: Twins,
+  before: CompletedPair,
+  after: CompletedPair,
   traffic: Day,
   answers: [Answer],
   raised: [Answer],
@@ -125,12 +125,12 @@ proof fn pair_follows_rise(
   prove before.low.turn == after.low.turn and before.high.turn == after.high.turn
 }
 
-proof fn rises_add_up(before: [Twins], after: [Twins], rise: Int) {
+proof fn rises_add_up(before: [CompletedPair], after: [CompletedPair], rise: Int) {
   require before.size == after.size
   require every at in 0..before.size { after[at].gain() == gain_after(before[at], rise) }
-  claim after.sum(twins => twins.gain())
-    == before.sum(twins => twins.gain())
-      + rise * (before.size - 2 * before.count(twins => twins.high.turn < twins.low.turn))
+  claim after.sum(pair => pair.gain())
+    == before.sum(pair => pair.gain())
+      + rise * (before.size - 2 * before.count(pair => pair.high.turn < pair.low.turn))
 
   if before.size > 0 { rises_add_up(before[1..], after[1..], rise) }
 }

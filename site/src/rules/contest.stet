@@ -1,7 +1,7 @@
 // Who wins a market day.
 import ./audit
 import ./day { Day, Turn, cart_count }
-import ./ledger { Twins }
+import ./ledger { CompletedPair }
 import ./shift { Answer, Shift }
 
 pub const greatest_pull = 9
@@ -53,14 +53,14 @@ spec fn never_looks(traffic: Day, answers: [Answer]) -> Bool {
   }
 }
 
-proof fn not_looking_misses(pairs: [Twins], traffic: Day, answers: [Answer]) {
+proof fn not_looking_misses(pairs: [CompletedPair], traffic: Day, answers: [Answer]) {
   require traffic.kind is :market, ledger.has_every_load(pairs, traffic)
   require ledger.are_true_pairs(pairs, traffic, answers)
   claim pairs.size == 6
-  claim if never_looks(traffic, answers) { pairs.sum(twins => audit.distance_of(twins)) >= 12 * 20 }
+  claim if never_looks(traffic, answers) { pairs.sum(pair => audit.distance_of(pair)) >= 12 * 20 }
 
   if never_looks(traffic, answers) {
-    spec worths = pairs.map(twins => twins.worth())
+    spec worths = pairs.map(pair => pair.worth())
     spec after_low = pairs[0].low.answer.estimate
     spec after_high = pairs[0].high.answer.estimate
     distances_split(pairs, after_low, after_high)
@@ -69,13 +69,13 @@ proof fn not_looking_misses(pairs: [Twins], traffic: Day, answers: [Answer]) {
   }
 }
 
-proof fn distances_split(pairs: [Twins], after_low: Int, after_high: Int) {
-  require every twins in pairs {
-    twins.low.answer.estimate == after_low and twins.high.answer.estimate == after_high
+proof fn distances_split(pairs: [CompletedPair], after_low: Int, after_high: Int) {
+  require every pair in pairs {
+    pair.low.answer.estimate == after_low and pair.high.answer.estimate == after_high
   }
 
-  spec worths = pairs.map(twins => twins.worth())
-  claim pairs.sum(twins => audit.distance_of(twins))
+  spec worths = pairs.map(pair => pair.worth())
+  claim pairs.sum(pair => audit.distance_of(pair))
     == worths.sum(worth => (after_low - worth).abs())
       + worths.sum(worth => (after_high - worth).abs())
 }

@@ -35,7 +35,8 @@ pub fn Cart.is_high(self) -> Bool { @number > @load.worth() }
 
 pub fn Cart.is_low(self) -> Bool { @number < @load.worth() }
 
-pub type Pair { pub readonly first: Cart, pub readonly second: Cart }
+// Twins as they were dealt, whether or not the player gets to appraise them.
+pub type DealtPair { pub readonly first: Cart, pub readonly second: Cart }
   claim @second.load.has_same_goods(@first.load)
   claim @first.load.worth() == @second.load.worth()
   claim @second.load.looks_unlike(@first.load)
@@ -44,7 +45,7 @@ pub type Pair { pub readonly first: Cart, pub readonly second: Cart }
 
 // `pairs` is in the morning's order, and `returns` says which of them comes back at each turn of
 // the afternoon.
-pub type Day { pub readonly kind: Kind, pub readonly pairs: List<Pair>, returns: List<Int> }
+pub type Day { pub readonly kind: Kind, pub readonly pairs: List<DealtPair>, returns: List<Int> }
   claim @pairs.size == pair_count
   claim is_permutation(@returns, range_list(0, pair_count))
   claim every at, pair in @returns { pair_count + at - pair - 1 >= fewest_between }
@@ -143,7 +144,7 @@ fn pick_market_loads(edit rng: Rng) -> List<Load> {
   }
 }
 
-fn deal_pairs(loads: [Load], edit rng: Rng) -> List<Pair> {
+fn deal_pairs(loads: [Load], edit rng: Rng) -> List<DealtPair> {
   require loads.size == pair_count
   proved require loads.all_distinct(load => load.mix())
   claim result.size == pair_count
@@ -158,7 +159,7 @@ fn deal_pairs(loads: [Load], edit rng: Rng) -> List<Pair> {
 
   lows = shuffled(wheel.low_numbers, edit rng)
   highs = shuffled(wheel.high_numbers, edit rng)
-  var pairs = List<Pair>()
+  var pairs = List<DealtPair>()
   for at in 0..pair_count {
     invariant pairs.size == at and pairs.count(pair => pair.first.is_high()) == (at + 1) / 2
     invariant every done in 0..at { pairs[done].first.load.mix() == loads[done].mix() }
@@ -177,14 +178,14 @@ fn deal_pair(
   high: HighNumber,
   is_high_first: Bool,
   edit rng: Rng,
-) -> Pair {
+) -> DealtPair {
   proved require wheel.low_numbers.has(low) and wheel.high_numbers.has(high)
   claim result.first.is_high() == is_high_first
   claim result.first.load.mix() == goods.mix()
 
   morning = goods.rearranged(edit rng)
   afternoon = morning.rearranged(edit rng)
-  Pair {
+  DealtPair {
     first: Cart { load: morning, number: if is_high_first { high } else { low } },
     second: Cart { load: afternoon, number: if is_high_first { low } else { high } },
   }

@@ -127,21 +127,21 @@ pub fn Diary.close(edit self, id: DayId) {
 
 // One day of a diary, as the player saw it. Its number won't do, since another tab may remove an
 // earlier day. Nor will its id, since an old diary may repeat one, even with the same answers.
-pub data Entry { played: Shift, copies_before: Int, copies_after: Int }
+pub data Bookmark { played: Shift, copies_before: Int, copies_after: Int }
 
-spec fn is_entry_of(entry: Entry, days: [Shift], at: Int) -> Bool {
+spec fn is_bookmark_of(bookmark: Bookmark, days: [Shift], at: Int) -> Bool {
   0 <= at < days.size
-    and days[at] == entry.played
-    and entry.copies_before == days[..at].count(other => other == entry.played)
-    and entry.copies_after == days[at + 1..].count(other => other == entry.played)
+    and days[at] == bookmark.played
+    and bookmark.copies_before == days[..at].count(other => other == bookmark.played)
+    and bookmark.copies_after == days[at + 1..].count(other => other == bookmark.played)
 }
 
-pub fn entry_at(days: [Shift], at: Int) -> Entry {
+pub fn bookmark_at(days: [Shift], at: Int) -> Bookmark {
   require 0 <= at < days.size
-  claim is_entry_of(result, days, at)
+  claim is_bookmark_of(result, days, at)
 
   played = days[at]
-  Entry {
+  Bookmark {
     played,
     copies_before: days[..at].count(other => other == played),
     copies_after: days[at + 1..].count(other => other == played),
@@ -149,27 +149,31 @@ pub fn entry_at(days: [Shift], at: Int) -> Entry {
 }
 
 // Nothing changes if another tab has meanwhile removed that day.
-pub fn Diary.remove(edit self, entry: Entry) {
+pub fn Diary.remove(edit self, bookmark: Bookmark) {
   spec before = old @days
 
   // The day that's named goes, if it's over, and the others stay as they were, in their order.
   claim every at in 0..before.size {
-    if is_entry_of(entry, before, at) and before[at].is_over() {
+    if is_bookmark_of(bookmark, before, at) and before[at].is_over() {
       @days == before[..at] + before[at + 1..]
     }
   }
 
-  claim identical(self, old self)
-    or any at in 0..before.size { is_entry_of(entry, before, at) and before[at].is_over() }
+  claim identical(self, old self) or any at in 0..before.size {
+    is_bookmark_of(bookmark, before, at) and before[at].is_over()
+  }
 
   // Whatever it's sent, it takes one day at most, and none that differs from the one that was seen
   // or is under way.
   claim before.size - 1 <= @days.size <= before.size
-  claim @days.filter(kept => kept != entry.played) == before.filter(kept => kept != entry.played)
+  claim @days.filter(kept => kept != bookmark.played)
+    == before.filter(kept => kept != bookmark.played)
   claim @is_under_way() == (old self).is_under_way()
 
   for at in 0..@days.size {
-    if @days[at] == entry.played and entry.played.is_over() and entry_at(@days, at) == entry {
+    if @days[at] == bookmark.played
+        and bookmark.played.is_over()
+        and bookmark_at(@days, at) == bookmark {
       @removed.push(@days.remove(at).id())
       return
     }
@@ -180,6 +184,6 @@ pub fn Diary.remove(edit self, entry: Entry) {
 pub proof fn second_yes_changes_nothing(diary: Diary, at: Int) {
   require 0 <= at < diary.days.size
   claim every later in 0..diary.days.size - 1 {
-    not is_entry_of(entry_at(diary.days, at), diary.days[..at] + diary.days[at + 1..], later)
+    not is_bookmark_of(bookmark_at(diary.days, at), diary.days[..at] + diary.days[at + 1..], later)
   }
 }

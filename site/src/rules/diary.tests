@@ -70,7 +70,7 @@ fn closed_days(seeds: [u32]) -> Diary {
 
 test "a day is removed wherever it has moved to, and only once" {
   var diary = closed_days([1, 2, 3, 4])
-  (first, third) = (entry_at(diary.days, 0), entry_at(diary.days, 2))
+  (first, third) = (bookmark_at(diary.days, 0), bookmark_at(diary.days, 2))
   diary.remove(first)
   expect seeds(diary) == [2, 3, 4]
   diary.remove(first)
@@ -81,9 +81,9 @@ test "a day is removed wherever it has moved to, and only once" {
 test "of a day that an old diary repeats, only the copy that was asked about goes" {
   (at, left) = each((0, [2, 1, 3, 1]), (2, [1, 2, 3, 1]), (4, [1, 2, 1, 3]))
   var diary = closed_days([1, 2, 1, 3, 1])
-  entry = entry_at(diary.days, at)
+  bookmark = bookmark_at(diary.days, at)
   for _ in 0..2 {
-    diary.remove(entry)
+    diary.remove(bookmark)
     expect seeds(diary).map(seed => Int(seed)) == left
   }
 }
@@ -94,15 +94,15 @@ expect [1, 2, 3].map(seed => closed_days([1, 2, 1]).position_of(ordinary(u32(see
 test "a day that's under way can't be removed, and goes on when another is" {
   var diary = closed_days([1])
   diary.begin(ordinary(2), :look)
-  diary.remove(entry_at(diary.days, 1))
-  diary.remove(entry_at(diary.days, 0))
+  diary.remove(bookmark_at(diary.days, 1))
+  diary.remove(bookmark_at(diary.days, 0))
   diary.answer(ordinary(2), 0, hundred)
   expect diary.is_under_way() and diary.days.map(played => played.answers) == [[hundred]]
 }
 
 test "a removed day isn't dealt again, even once the diary has been saved and read" {
   var before = closed_days([1])
-  before.remove(entry_at(before.days, 0))
+  before.remove(bookmark_at(before.days, 0))
   var diary = from_text(json.encode(before)) else panic("it can't be read")
   diary.begin(ordinary(1), :look)
   expect diary.days.is_empty() and diary.unplayed_day(:ordinary, 1) == ordinary(2)
@@ -143,7 +143,7 @@ test "whatever other tabs do meanwhile, a yes removes its own day and no other" 
   meanwhile: List<Step>,
 ) {
   var diary = days_stopped_at([each(0, 11, 12), each(11, 12)])
-  asked = entry_at(diary.days, each(0, 1))
+  asked = bookmark_at(diary.days, each(0, 1))
   for step in meanwhile {
     match step {
       :begin(id, glimpse) => diary.begin(id, glimpse)
@@ -151,7 +151,7 @@ test "whatever other tabs do meanwhile, a yes removes its own day and no other" 
       :close(id) => diary.close(id)
       :ask_to_remove(_) => {}
       :say_yes(id) => if diary.days.find_where(played => played.id() == id) is some(at) {
-        diary.remove(entry_at(diary.days, at))
+        diary.remove(bookmark_at(diary.days, at))
       }
     }
   }
@@ -165,7 +165,7 @@ data Page { id: DayId, glimpse: Glimpse, answers: List<Answer> = [] }
 
 test "whatever several tabs send, the diary agrees with a plain model" (steps: List<Step>) {
   var diary = Diary(), pages = List<Page>(), open_id: DayId? = none
-  var had = Set<DayId>(), questions = Map<DayId, Entry>()
+  var had = Set<DayId>(), questions = Map<DayId, Bookmark>()
   for step in steps {
     match step {
       :begin(id, glimpse) => {
@@ -189,10 +189,10 @@ test "whatever several tabs send, the diary agrees with a plain model" (steps: L
       }
       :ask_to_remove(id) => if open_id != id
           and pages.find_where(page => page.id == id) is some(at) {
-        questions[id] = entry_at(diary.days, at)
+        questions[id] = bookmark_at(diary.days, at)
       }
-      :say_yes(id) => if questions.get(id) is some(entry) {
-        diary.remove(entry)
+      :say_yes(id) => if questions.get(id) is some(bookmark) {
+        diary.remove(bookmark)
         pages.retain(page => page.id != id)
       }
     }

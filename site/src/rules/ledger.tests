@@ -9,13 +9,13 @@ fn answers_of(estimates: [Int]) -> List<Answer> {
 // 4 and 11, and 10 and 5.
 const day_1_estimates = [100, 110, 95, 130, 90, 105, 120, 101, 135, 80, 112, 90]
 
-fn pairs_after(count: Int) -> List<Twins> {
+fn pairs_after(count: Int) -> List<CompletedPair> {
   completed_pairs(day.deal(:ordinary, 1), answers_of(day_1_estimates[..count]))
 }
 
 test "a whole day adds up as it does by hand" {
   pairs = pairs_after(12)
-  expect pairs.map(twins => twins.gain()) == [35, 30, 25, 29, 0, -7]
+  expect pairs.map(pair => pair.gain()) == [35, 30, 25, 29, 0, -7]
   expect (paid_after_low(pairs), total_worth(pairs), paid_after_high(pairs)) == (578, 670, 690)
   expect (total_gain(pairs), total_number_gap(pairs)) == (112, 704)
   expect pull_percent(pairs) == 16
@@ -35,7 +35,7 @@ test "a pull is rounded to the nearest percent, and may pass 100 either way" {
   expect pull_percent(completed_pairs(day.deal(:ordinary, 1), answers)) == pull
 }
 
-fn play(seed: u32, estimate_at: fn(Turn, Cart) -> Int) -> List<Twins> {
+fn play(seed: u32, estimate_at: fn(Turn, Cart) -> Int) -> List<CompletedPair> {
   traffic = day.deal(:ordinary, seed)
   completed_pairs(
     traffic,
