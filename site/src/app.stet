@@ -6,13 +6,13 @@ import ./report/report { Report }
 import ./report/share { BrowserCopier, Copier }
 import ./rules/day { Turn, cart_count }
 import ./rules/diary { Diary }
-import ./rules/shift { Shift }
+import ./rules/played_day { PlayedDay }
 import ./welcome { Welcome }
 
 with Copier = BrowserCopier {}
 
 // A day can't be reopened, so nothing on the page closes one unless the player has said yes.
-claim before Shift.close { dialog.confirm returned true }
+claim before PlayedDay.close { dialog.confirm returned true }
 
 // Nor can a day be brought back, so removing one takes a yes too, to a question of its own.
 claim before Diary.remove { dialog.confirm returned true }

@@ -3,8 +3,8 @@ import widgets/shortcuts { KeyCaps, Keys }
 
 import ./art/scene { Scene, describe, shelves_id }
 import ./prices { PriceBoard }
-import ./rules/day { Day, Turn }
-import ./rules/shift { Answer, Estimate, Glimpse, Guess, read_estimate }
+import ./rules/day { Traffic, Turn }
+import ./rules/played_day { Answer, Estimate, Glimpse, Guess, read_estimate }
 import ./rules/stage { Stage }
 
 // The troll says the same whatever the wheel will show, so only his number can sway anyone.
@@ -24,7 +24,7 @@ const patter: List<Text> = [
 ]
 
 pub view Crossing(
-  traffic: Day,
+  traffic: Traffic,
   turn: Turn,
   glimpse: Glimpse,
   is_interrupted: Bool,

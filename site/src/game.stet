@@ -6,7 +6,7 @@ import widgets/dialog
 import ./rules/day { DayId, Kind, Turn }
 import ./rules/diary { Diary, Bookmark }
 import ./rules/record
-import ./rules/shift { Answer, Glimpse, Shift }
+import ./rules/played_day { Answer, Glimpse, PlayedDay }
 
 live saved = storage.slot("diary", Diary(), from_text: diary.from_text)
 
@@ -74,7 +74,7 @@ task leave_invitation {
 
 live is_link_removed = @has_used_link and @linked_at is none
 
-pub type Screen = gate | bridge(Shift, Turn) | ledger
+pub type Screen = gate | bridge(PlayedDay, Turn) | ledger
 
 pub live screen: Screen = match @days.last() {
   some(today) if today.turn() is some(turn) => :bridge(today, turn)

@@ -4,7 +4,7 @@ import ./game
 import ./prices { PriceBoard }
 import ./rules/day { Cart, Kind, cart_count }
 import ./rules/load
-import ./rules/shift { Glimpse }
+import ./rules/played_day { Glimpse }
 import ./used_link { UsedLink }
 
 pub view Welcome() {

@@ -6,7 +6,7 @@ import ../rules/contest
 import ../rules/ledger { CompletedPair }
 import ../rules/luck
 import ../rules/record { Score }
-import ../rules/shift { Shift }
+import ../rules/played_day { PlayedDay }
 import ./verdict { coins, miss_text, pull_text, signed }
 
 data DayRow {
@@ -22,7 +22,7 @@ data DayRow {
 
 DayRow is fields.Fields
 
-fn market_note(played: Shift) -> Text? {
+fn market_note(played: PlayedDay) -> Text? {
   if played.kind is :ordinary { return none }
   match contest.outcome_of(played) {
     some(:won) => "market, won"
@@ -31,7 +31,7 @@ fn market_note(played: Shift) -> Text? {
   }
 }
 
-fn row_of(at: Int, played: Shift, pairs: [CompletedPair]) -> DayRow {
+fn row_of(at: Int, played: PlayedDay, pairs: [CompletedPair]) -> DayRow {
   DayRow {
     number: at + 1,
     market_note: market_note(played),
@@ -44,7 +44,7 @@ fn row_of(at: Int, played: Shift, pairs: [CompletedPair]) -> DayRow {
   }
 }
 
-pub view History(days: [Shift], shown: Int, on.pick: Int) {
+pub view History(days: [PlayedDay], shown: Int, on.pick: Int) {
   live pairs_by_day = days.map(played => ledger.pairs_of(played))
   live all_pairs = @pairs_by_day.flat_map(pairs => pairs)
   live score = record.score_of(days)

@@ -1,5 +1,5 @@
 // The day's carts in the order that they crossed, with an arc from each to its twin.
-import ../rules/day { Day, Turn, cart_count, fewest_between, pair_count }
+import ../rules/day { Traffic, Turn, cart_count, fewest_between, pair_count }
 
 const floor = 94
 
@@ -10,7 +10,7 @@ fn arc(from: Turn, to: Turn) -> Text {
 }
 
 // Whatever the player didn't reach is drawn faintly.
-pub view Order(traffic: Day, appraised: Int) {
+pub view Order(traffic: Traffic, appraised: Int) {
   <div class="order">
     <h3>"How he did it"</h3>
     <svg viewBox="0 0 400 132" aria-hidden="true">

@@ -5,7 +5,7 @@ import ../rules/day
 import ../rules/diary
 import ../rules/ledger
 import ../rules/record
-import ../rules/shift { Shift }
+import ../rules/played_day { PlayedDay }
 import ../used_link { UsedLink }
 import ./chance { Chance }
 import ./history { History }
@@ -17,7 +17,7 @@ import ./twins { TwinsList }
 import ./verdict { Verdict }
 
 // It opens at the link's day, or else at the latest of the days, of which there's at least one.
-pub view Report(days: [Shift]) {
+pub view Report(days: [PlayedDay]) {
   var picked = days.size - 1
   live shown = game.linked_at else @picked
 
@@ -38,7 +38,7 @@ pub view Report(days: [Shift]) {
   </article>
 }
 
-view DayReport(played: Shift) {
+view DayReport(played: PlayedDay) {
   live pairs = ledger.pairs_of(played)
   live outcome = contest.outcome_of(played)
   live unpaired = played.answers.size - 2 * @pairs.size

@@ -4,7 +4,7 @@ import test_tabs { BrowserTab, css, open_tab }
 import ../helpers {
   appraise, close_early, drifting, no_pair_headline, open_saved, saved_day, saved_diary,
 }
-import ../rules/day { Day }
+import ../rules/day { Traffic }
 
 with test_tabs
 
@@ -72,7 +72,7 @@ test "wherever a day stops, a change of heart at noon shows as nothing, or is wa
 }
 
 // This model matches the carts by their goods, and compares the two numbers.
-fn orders_of(traffic: Day, stop: Int) -> (Int, Int) {
+fn orders_of(traffic: Traffic, stop: Int) -> (Int, Int) {
   var high_first = 0, low_first = 0
   for later in 0..stop {
     for earlier in 0..later {

@@ -1,8 +1,8 @@
 // Proofs that the ledger's totals are the ones that a player would get by going through the day's
 // carts one by one. None of this is built.
-import ./day { Cart, Day, Turn, cart_count, pair_count }
+import ./day { Cart, Traffic, Turn, cart_count, pair_count }
 import ./ledger { CompletedPair, are_true_pairs, has_each_pair_once, is_paired }
-import ./shift { Answer, Shift }
+import ./played_day { Answer, PlayedDay }
 
 type Column = after_high | after_low | number_gap | worth | distance | carts
 
@@ -20,19 +20,19 @@ spec fn amount(column: Column, cart: Cart, answer: Answer) -> Int {
 }
 
 // A cart adds nothing unless both it and its twin were appraised.
-spec fn share_of(column: Column, traffic: Day, answers: [Answer], turn: Int) -> Int {
+spec fn share_of(column: Column, traffic: Traffic, answers: [Answer], turn: Int) -> Int {
   if not (0 <= turn < cart_count and is_paired(traffic, answers, turn)) { return 0 }
   amount(column, traffic.cart(turn), answers[turn])
 }
 
 // This knows nothing of the ledger's list of pairs.
-spec fn total(column: Column, traffic: Day, answers: [Answer]) -> Int {
+spec fn total(column: Column, traffic: Traffic, answers: [Answer]) -> Int {
   range_list(0, cart_count).sum(turn => share_of(column, traffic, answers, turn))
 }
 
 pub spec fn totals_match_the_carts(
   pairs: [CompletedPair],
-  traffic: Day,
+  traffic: Traffic,
   answers: [Answer],
 ) -> Bool {
   pairs.sum(pair => pair.high.answer.estimate) == total(:after_high, traffic, answers)
@@ -49,7 +49,7 @@ pub spec fn distance_of(pair: CompletedPair) -> Int {
     + (pair.high.answer.estimate - pair.high.cart.load.worth()).abs()
 }
 
-pub proof fn columns_add_up(pairs: [CompletedPair], traffic: Day, answers: [Answer]) {
+pub proof fn columns_add_up(pairs: [CompletedPair], traffic: Traffic, answers: [Answer]) {
   require are_true_pairs(pairs, traffic, answers), has_each_pair_once(pairs, traffic, answers)
   claim totals_match_the_carts(pairs, traffic, answers)
 
@@ -86,7 +86,7 @@ spec fn row_before(column: Column, pair: CompletedPair, end: Int) -> Int {
 proof fn pairs_cover_carts(
   column: Column,
   pairs: [CompletedPair],
-  traffic: Day,
+  traffic: Traffic,
   answers: [Answer],
   end: Int,
 ) {
@@ -122,7 +122,12 @@ proof fn rows_grow(column: Column, pairs: [CompletedPair], turn: Turn, share: In
       + share * pairs.count(pair => has_cart(pair, turn))
 }
 
-proof fn pair_has_its_shares(column: Column, pair: CompletedPair, traffic: Day, answers: [Answer]) {
+proof fn pair_has_its_shares(
+  column: Column,
+  pair: CompletedPair,
+  traffic: Traffic,
+  answers: [Answer],
+) {
   require ledger.is_true_pair(pair, traffic, answers)
   claim pair.low.turn != pair.high.turn
   claim share_of(column, traffic, answers, pair.low.turn)
@@ -138,7 +143,12 @@ spec fn has_cart(pair: CompletedPair, turn: Int) -> Bool {
   pair.low.turn == turn or pair.high.turn == turn
 }
 
-proof fn cart_is_listed_once(pairs: [CompletedPair], traffic: Day, answers: [Answer], turn: Turn) {
+proof fn cart_is_listed_once(
+  pairs: [CompletedPair],
+  traffic: Traffic,
+  answers: [Answer],
+  turn: Turn,
+) {
   require are_true_pairs(pairs, traffic, answers), has_each_pair_once(pairs, traffic, answers)
   claim if is_paired(traffic, answers, turn) { pairs.count(pair => has_cart(pair, turn)) == 1 }
 

@@ -1,33 +1,33 @@
 // What it means for a day's pairs to be even, and proofs of what follows. None of this is built.
-import ./day { Day, Turn, cart_count, pair_count }
+import ./day { Traffic, Turn, cart_count, pair_count }
 import ./ledger { CompletedPair, are_true_pairs }
-import ./shift { Answer, Shift }
+import ./played_day { Answer, PlayedDay }
 
 // These two counts go through the morning's carts, and know nothing of the ledger's list of pairs.
-pub spec fn completed(traffic: Day, answers: [Answer]) -> Int {
+pub spec fn completed(traffic: Traffic, answers: [Answer]) -> Int {
   range_list(0, pair_count).count(turn => opens_pair(traffic, answers, turn))
 }
 
-pub spec fn high_first(traffic: Day, answers: [Answer]) -> Int {
+pub spec fn high_first(traffic: Traffic, answers: [Answer]) -> Int {
   range_list(0, pair_count).count(turn => opens_high(traffic, answers, turn))
 }
 
-pub spec fn opens_pair(traffic: Day, answers: [Answer], turn: Int) -> Bool {
+pub spec fn opens_pair(traffic: Traffic, answers: [Answer], turn: Int) -> Bool {
   0 <= turn < cart_count and turn < traffic.twin_of(turn) < answers.size
 }
 
-pub spec fn opens_high(traffic: Day, answers: [Answer], turn: Int) -> Bool {
+pub spec fn opens_high(traffic: Traffic, answers: [Answer], turn: Int) -> Bool {
   opens_pair(traffic, answers, turn)
     and traffic.cart(turn).number > traffic.cart(traffic.twin_of(turn)).number
 }
 
-pub proof fn morning_cart_opens(traffic: Day, answers: [Answer], turn: Turn) {
+pub proof fn morning_cart_opens(traffic: Traffic, answers: [Answer], turn: Turn) {
   require turn < pair_count
   claim opens_high(traffic, answers, turn)
     == (traffic.twin_of(turn) < answers.size and traffic.pairs[turn].first.is_high())
 }
 
-pub proof fn whole_day_is_even(traffic: Day, answers: [Answer]) {
+pub proof fn whole_day_is_even(traffic: Traffic, answers: [Answer]) {
   claim if answers.size == cart_count {
     completed(traffic, answers) == 6 and high_first(traffic, answers) == 3
   }
@@ -51,7 +51,7 @@ pub spec fn only_drifts(answers: [Answer]) -> Bool {
   }
 }
 
-pub proof fn drift_cancels(pairs: [CompletedPair], traffic: Day, answers: [Answer]) {
+pub proof fn drift_cancels(pairs: [CompletedPair], traffic: Traffic, answers: [Answer]) {
   require are_true_pairs(pairs, traffic, answers)
   claim if only_drifts(answers)
       and 2 * pairs.count(pair => pair.high.turn < pair.low.turn) == pairs.size {
@@ -79,7 +79,7 @@ proof fn gains_follow_order(pairs: [CompletedPair], rise: Int) {
 
 // What "How he did it" promises: over a whole day, raising each load's second estimate by the same
 // amount gains him nothing.
-pub proof fn equal_rise_gains_nothing(played: Shift, raised: Shift, rise: Int) {
+pub proof fn equal_rise_gains_nothing(played: PlayedDay, raised: PlayedDay, rise: Int) {
   spec traffic = day.deal(played.kind, played.seed)
 
   require raised.kind == played.kind and raised.seed == played.seed
@@ -97,7 +97,7 @@ pub proof fn equal_rise_gains_nothing(played: Shift, raised: Shift, rise: Int) {
   rises_add_up(before, after, rise)
 }
 
-spec fn is_raised(traffic: Day, answers: [Answer], raised: [Answer], rise: Int) -> Bool {
+spec fn is_raised(traffic: Traffic, answers: [Answer], raised: [Answer], rise: Int) -> Bool {
   answers.size == cart_count and raised.size == cart_count and every turn: Turn {
     raised[turn].estimate
       == answers[turn].estimate + if traffic.twin_of(turn) < turn { rise } else { 0 }
@@ -111,7 +111,7 @@ spec fn gain_after(pair: CompletedPair, rise: Int) -> Int {
 proof fn pair_follows_rise(
   before: CompletedPair,
   after: CompletedPair,
-  traffic: Day,
+  traffic: Traffic,
   answers: [Answer],
   raised: [Answer],
   rise: Int,

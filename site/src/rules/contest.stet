@@ -1,8 +1,8 @@
 // Who wins a market day.
 import ./audit
-import ./day { Day, Turn, cart_count }
+import ./day { Traffic, Turn, cart_count }
 import ./ledger { CompletedPair }
-import ./shift { Answer, Shift }
+import ./played_day { Answer, PlayedDay }
 
 pub const greatest_pull = 9
 pub const greatest_miss = 12
@@ -10,7 +10,7 @@ pub const greatest_miss = 12
 pub type Outcome = no_contest | moved | leaned_away | too_far_off | won
 
 // The result of a day that's over. Only a market day with a completed pair has one.
-pub fn outcome_of(played: Shift) -> Outcome? {
+pub fn outcome_of(played: PlayedDay) -> Outcome? {
   spec found = ledger.pairs_of(played)
   spec is_finished = played.kind is :market and played.answers.size == 12
   spec is_unmoved = ledger.pull_percent(found) is some(percent) and -9 <= percent <= 9
@@ -42,7 +42,7 @@ pub fn outcome_of(played: Shift) -> Outcome? {
 
 // The player gave one figure after every high number, and one after every low one. They may be the
 // same figure.
-spec fn never_looks(traffic: Day, answers: [Answer]) -> Bool {
+spec fn never_looks(traffic: Traffic, answers: [Answer]) -> Bool {
   every one: Turn {
     every other: Turn {
       if max(one, other) < answers.size
@@ -53,7 +53,7 @@ spec fn never_looks(traffic: Day, answers: [Answer]) -> Bool {
   }
 }
 
-proof fn not_looking_misses(pairs: [CompletedPair], traffic: Day, answers: [Answer]) {
+proof fn not_looking_misses(pairs: [CompletedPair], traffic: Traffic, answers: [Answer]) {
   require traffic.kind is :market, ledger.has_every_load(pairs, traffic)
   require ledger.are_true_pairs(pairs, traffic, answers)
   claim pairs.size == 6

@@ -1,9 +1,9 @@
 import ./day { Cart, DayId, Kind, Turn }
-import ./shift { Answer, Estimate }
+import ./played_day { Answer, Estimate }
 
-fn play(kind: Kind, seed: u32, stop: Int, estimate_at: fn(Turn, Cart) -> Int) -> Shift {
+fn play(kind: Kind, seed: u32, stop: Int, estimate_at: fn(Turn, Cart) -> Int) -> PlayedDay {
   traffic = day.deal(kind, seed)
-  var played = Shift(DayId { kind, seed }, :look)
+  var played = PlayedDay(DayId { kind, seed }, :look)
   for turn in 0..stop {
     played.answer(turn, Answer { guess: :more, estimate: estimate_at(turn, traffic.cart(turn)) })
   }

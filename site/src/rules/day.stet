@@ -1,4 +1,5 @@
-// A day's traffic: which carts cross, in what order, and what the troll shouts at each.
+// Which day it is, and the traffic that it deals: which carts cross, in what order, and what the
+// troll shouts at each. What a player made of that traffic is a PlayedDay.
 //
 // Every load crosses once in the morning and once in the afternoon.
 import json { Json }
@@ -45,7 +46,11 @@ pub type DealtPair { pub readonly first: Cart, pub readonly second: Cart }
 
 // `pairs` is in the morning's order, and `returns` says which of them comes back at each turn of
 // the afternoon.
-pub type Day { pub readonly kind: Kind, pub readonly pairs: List<DealtPair>, returns: List<Int> }
+pub type Traffic {
+  pub readonly kind: Kind,
+  pub readonly pairs: List<DealtPair>,
+  returns: List<Int>,
+}
   claim @pairs.size == pair_count
   claim is_permutation(@returns, range_list(0, pair_count))
   claim every at, pair in @returns { pair_count + at - pair - 1 >= fewest_between }
@@ -64,12 +69,12 @@ pub spec fn is_spread_out(worths: [Int]) -> Bool {
   worths.size == 6 and worths.sorted()[3..].sum() - worths.sorted()[..3].sum() >= 120
 }
 
-pub fn Day.cart(self, turn: Turn) -> Cart {
+pub fn Traffic.cart(self, turn: Turn) -> Cart {
   if turn < pair_count { @pairs[turn].first } else { @pairs[@returns[turn - pair_count]].second }
 }
 
 // When the other cart with this one's goods crosses.
-pub fn Day.twin_of(self, turn: Turn) -> Turn {
+pub fn Traffic.twin_of(self, turn: Turn) -> Turn {
   claim never panics
   claim terminates
   claim if turn < pair_count {
@@ -83,14 +88,14 @@ pub fn Day.twin_of(self, turn: Turn) -> Turn {
   pair_count + (@returns.find(turn) else panic("every load returns"))
 }
 
-pub proof fn twin_is_found(day: Day, turn: Turn) { claim day.twin_of(turn) returns _ }
+pub proof fn twin_is_found(traffic: Traffic, turn: Turn) { claim traffic.twin_of(turn) returns _ }
 
 // The brief's rules, for any cart that a player meets.
-pub proof fn every_cart_has_a_twin(day: Day, turn: Turn) {
-  spec twin_turn = day.twin_of(turn)
-  spec cart = day.cart(turn)
-  spec twin = day.cart(twin_turn)
-  claim day.twin_of(twin_turn) == turn
+pub proof fn every_cart_has_a_twin(traffic: Traffic, turn: Turn) {
+  spec twin_turn = traffic.twin_of(turn)
+  spec cart = traffic.cart(turn)
+  spec twin = traffic.cart(twin_turn)
+  claim traffic.twin_of(twin_turn) == turn
   claim (twin_turn - turn).abs() - 1 >= 3
   claim every good: load.Good { cart.load.count(good) == twin.load.count(good) }
   claim cart.load.worth() == twin.load.worth()
@@ -99,25 +104,25 @@ pub proof fn every_cart_has_a_twin(day: Day, turn: Turn) {
 }
 
 // Only a cart's twin has its goods, so the same goods never cross close together.
-pub proof fn only_twins_share_goods(day: Day, turn: Turn, other: Turn) {
-  claim if other != turn and day.cart(turn).load.has_same_goods(day.cart(other).load) {
-    other == day.twin_of(turn)
+pub proof fn only_twins_share_goods(traffic: Traffic, turn: Turn, other: Turn) {
+  claim if other != turn and traffic.cart(turn).load.has_same_goods(traffic.cart(other).load) {
+    other == traffic.twin_of(turn)
   }
 }
 
 // The first six carts that a player meets are each the first of a pair, and just three of them get
 // a number above their worth.
-pub proof fn order_is_balanced(day: Day) {
-  claim every turn: Turn { (turn < day.twin_of(turn)) == (turn < 6) }
-  claim range_list(0, 6).count(turn => is_over_worth(day, turn)) == 3
+pub proof fn order_is_balanced(traffic: Traffic) {
+  claim every turn: Turn { (turn < traffic.twin_of(turn)) == (turn < 6) }
+  claim range_list(0, 6).count(turn => is_over_worth(traffic, turn)) == 3
 }
 
-spec fn is_over_worth(day: Day, turn: Int) -> Bool {
-  0 <= turn < cart_count and day.cart(turn).number > day.cart(turn).load.worth()
+spec fn is_over_worth(traffic: Traffic, turn: Int) -> Bool {
+  0 <= turn < cart_count and traffic.cart(turn).number > traffic.cart(turn).load.worth()
 }
 
 // The same kind and seed always give the same day, which is how a day is saved and shared.
-pub fn deal(kind: Kind, seed: u32) -> Day {
+pub fn deal(kind: Kind, seed: u32) -> Traffic {
   claim result.kind == kind
 
   // A market's generator is one that no ordinary day has, so neither day gives the other away.
@@ -127,7 +132,7 @@ pub fn deal(kind: Kind, seed: u32) -> Day {
     :market => pick_market_loads(edit rng)
   }
 
-  Day { kind, pairs: deal_pairs(loads, edit rng), returns: deal_returns(edit rng) }
+  Traffic { kind, pairs: deal_pairs(loads, edit rng), returns: deal_returns(edit rng) }
 }
 
 // Picks until the loads are far enough apart in worth, which about one try in six manages.

@@ -1,15 +1,17 @@
 import codec
 import sha256
 
-fn carts_of(day: Day) -> List<Cart> { List.filled_by(cart_count, turn => day.cart(turn)) }
+fn carts_of(traffic: Traffic) -> List<Cart> {
+  List.filled_by(cart_count, turn => traffic.cart(turn))
+}
 
 // This finds the twins by their goods alone, as a player would have to.
 test "each load crosses just twice, with three or more carts between" (kind: Kind, seed: u32) {
-  day = deal(kind, seed)
-  carts = carts_of(day)
+  traffic = deal(kind, seed)
+  carts = carts_of(traffic)
   for turn, cart in carts {
     expect carts.count(other => other.load.has_same_goods(cart.load)) == 2
-    twin = day.twin_of(turn)
+    twin = traffic.twin_of(turn)
     expect carts[twin].load.has_same_goods(cart.load)
     expect (twin - turn).abs() >= 4
   }

@@ -2,10 +2,10 @@
 import json { Json }
 
 import ./day { DayId, Kind, Turn, cart_count }
-import ./shift { Answer, Glimpse, Shift }
+import ./played_day { Answer, Glimpse, PlayedDay }
 
 pub type Diary {
-  pub readonly days: List<Shift> = [],
+  pub readonly days: List<PlayedDay> = [],
   // All that's kept of a removed day is which one it was, so that it isn't dealt again.
   removed: List<DayId> = [],
 }
@@ -34,7 +34,7 @@ pub type Diary {
 
 pub Diary is Json
 
-spec fn carries_on(earlier: Shift, later: Shift) -> Bool {
+spec fn carries_on(earlier: PlayedDay, later: PlayedDay) -> Bool {
   later.id() == earlier.id()
     and later.glimpse == earlier.glimpse
     and (every turn, answer in earlier.answers { later.answers.get(turn) == answer })
@@ -95,7 +95,7 @@ pub fn Diary.begin(edit self, id: DayId, glimpse: Glimpse) {
     today.id() == id and today.glimpse == glimpse and today.answers.is_empty()
   }
 
-  if not @is_under_way() and not @has_played(id) { @days.push(Shift(id, glimpse)) }
+  if not @is_under_way() and not @has_played(id) { @days.push(PlayedDay(id, glimpse)) }
 }
 
 // An answer is recorded just when the cart that it names is at the bridge, on the day that it
@@ -127,16 +127,16 @@ pub fn Diary.close(edit self, id: DayId) {
 
 // One day of a diary, as the player saw it. Its number won't do, since another tab may remove an
 // earlier day. Nor will its id, since an old diary may repeat one, even with the same answers.
-pub data Bookmark { played: Shift, copies_before: Int, copies_after: Int }
+pub data Bookmark { played: PlayedDay, copies_before: Int, copies_after: Int }
 
-spec fn is_bookmark_of(bookmark: Bookmark, days: [Shift], at: Int) -> Bool {
+spec fn is_bookmark_of(bookmark: Bookmark, days: [PlayedDay], at: Int) -> Bool {
   0 <= at < days.size
     and days[at] == bookmark.played
     and bookmark.copies_before == days[..at].count(other => other == bookmark.played)
     and bookmark.copies_after == days[at + 1..].count(other => other == bookmark.played)
 }
 
-pub fn bookmark_at(days: [Shift], at: Int) -> Bookmark {
+pub fn bookmark_at(days: [PlayedDay], at: Int) -> Bookmark {
   require 0 <= at < days.size
   claim is_bookmark_of(result, days, at)
 

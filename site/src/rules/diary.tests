@@ -61,7 +61,7 @@ fn seeds(diary: Diary) -> List<u32> { diary.days.map(played => played.seed) }
 fn closed_days(seeds: [u32]) -> Diary {
   Diary {
     days: seeds.map(seed => {
-      var played = Shift(ordinary(seed), :look)
+      var played = PlayedDay(ordinary(seed), :look)
       played.close()
       played
     }),

@@ -1,8 +1,8 @@
 // The reckoning: which twins were both appraised, and how far the troll's numbers moved them apart.
 import ./audit
 import ./balance
-import ./day { Cart, Day, Turn, cart_count, pair_count }
-import ./shift { Answer, Shift }
+import ./day { Cart, Traffic, Turn, cart_count, pair_count }
+import ./played_day { Answer, PlayedDay }
 
 // A cart that crossed, and what the player said about it.
 pub data Appraisal { turn: Turn, cart: Cart, answer: Answer }
@@ -30,18 +30,18 @@ pub fn CompletedPair.gain(self) -> Int {
 
 pub fn CompletedPair.number_gap(self) -> Int { @high.cart.number - @low.cart.number }
 
-spec fn was_appraised(appraisal: Appraisal, traffic: Day, answers: [Answer]) -> Bool {
+spec fn was_appraised(appraisal: Appraisal, traffic: Traffic, answers: [Answer]) -> Bool {
   appraisal.turn < answers.size
     and identical(appraisal.answer, answers[appraisal.turn])
     and identical(appraisal.cart, traffic.cart(appraisal.turn))
 }
 
-pub spec fn is_paired(traffic: Day, answers: [Answer], turn: Turn) -> Bool {
+pub spec fn is_paired(traffic: Traffic, answers: [Answer], turn: Turn) -> Bool {
   turn < answers.size and traffic.twin_of(turn) < answers.size
 }
 
 // It's a true pair, with the answers that were given for its own two carts.
-pub spec fn is_true_pair(pair: CompletedPair, traffic: Day, answers: [Answer]) -> Bool {
+pub spec fn is_true_pair(pair: CompletedPair, traffic: Traffic, answers: [Answer]) -> Bool {
   was_appraised(pair.low, traffic, answers)
     and was_appraised(pair.high, traffic, answers)
     and traffic.twin_of(pair.low.turn) == pair.high.turn
@@ -49,23 +49,27 @@ pub spec fn is_true_pair(pair: CompletedPair, traffic: Day, answers: [Answer]) -
     and pair.high.cart.is_high()
 }
 
-pub spec fn are_true_pairs(pairs: [CompletedPair], traffic: Day, answers: [Answer]) -> Bool {
+pub spec fn are_true_pairs(pairs: [CompletedPair], traffic: Traffic, answers: [Answer]) -> Bool {
   every pair in pairs { is_true_pair(pair, traffic, answers) }
 }
 
 // No completed pair is left out, and none is counted twice.
-pub spec fn has_each_pair_once(pairs: [CompletedPair], traffic: Day, answers: [Answer]) -> Bool {
+pub spec fn has_each_pair_once(
+  pairs: [CompletedPair],
+  traffic: Traffic,
+  answers: [Answer],
+) -> Bool {
   every turn in 0..pair_count {
     pairs.count(pair => pair.first_turn() == turn)
       == if traffic.twin_of(turn) < answers.size { 1 } else { 0 }
   }
 }
 
-pub spec fn has_every_load(pairs: [CompletedPair], traffic: Day) -> Bool {
+pub spec fn has_every_load(pairs: [CompletedPair], traffic: Traffic) -> Bool {
   pairs.map(pair => pair.worth()) == traffic.pairs.map(pair => pair.first.load.worth())
 }
 
-pub fn completed_pairs(traffic: Day, answers: [Answer]) -> List<CompletedPair> {
+pub fn completed_pairs(traffic: Traffic, answers: [Answer]) -> List<CompletedPair> {
   claim are_true_pairs(result, traffic, answers)
   claim has_each_pair_once(result, traffic, answers)
   claim result.size == balance.completed(traffic, answers)
@@ -100,7 +104,7 @@ pub fn completed_pairs(traffic: Day, answers: [Answer]) -> List<CompletedPair> {
   found
 }
 
-fn pair_at(traffic: Day, answers: [Answer], turn: Turn) -> CompletedPair? {
+fn pair_at(traffic: Traffic, answers: [Answer], turn: Turn) -> CompletedPair? {
   claim (result is none) == (max(turn, traffic.twin_of(turn)) >= answers.size)
   claim if result is some(pair) { pair.first_turn() == min(turn, traffic.twin_of(turn)) }
 
@@ -113,11 +117,11 @@ fn pair_at(traffic: Day, answers: [Answer], turn: Turn) -> CompletedPair? {
   }
 }
 
-fn appraisal_at(traffic: Day, answers: [Answer], turn: Turn) -> Appraisal? {
+fn appraisal_at(traffic: Traffic, answers: [Answer], turn: Turn) -> Appraisal? {
   Appraisal { turn, cart: traffic.cart(turn), answer: try answers.get(turn) }
 }
 
-pub fn pairs_of(played: Shift) -> List<CompletedPair> {
+pub fn pairs_of(played: PlayedDay) -> List<CompletedPair> {
   spec traffic = day.deal(played.kind, played.seed)
   claim are_true_pairs(result, traffic, played.answers)
   claim has_each_pair_once(result, traffic, played.answers)

@@ -1,5 +1,5 @@
 import ./day { DayId, Kind }
-import ./shift { Estimate }
+import ./played_day { Estimate }
 
 fn answers_of(estimates: [Int]) -> List<Answer> {
   estimates.map(estimate => Answer { guess: :more, estimate })
@@ -92,7 +92,7 @@ test "a saved day's totals match a plain model, wherever it stops" (
   said: [Answer; 12],
   stop: u8,
 ) {
-  var played = Shift(id, :look)
+  var played = PlayedDay(id, :look)
   count = Int(stop) % 13
   for turn in 0..count { played.answer(turn, said[turn]) }
 

@@ -1,4 +1,4 @@
-import ./shift { Estimate }
+import ./played_day { Estimate }
 
 data Said { after_low: Estimate, after_high: Estimate }
 

@@ -2,11 +2,11 @@
 import ./contest
 import ./day { cart_count }
 import ./ledger { CompletedPair }
-import ./shift { Shift }
+import ./played_day { PlayedDay }
 
 const recent_day_count = 5
 
-pub fn has_pair(played: Shift) -> Bool { not ledger.pairs_of(played).is_empty() }
+pub fn has_pair(played: PlayedDay) -> Bool { not ledger.pairs_of(played).is_empty() }
 
 // Given each day's pairs, these are the ones of the latest five days that have any.
 pub fn recent_pairs(by_day: [List<CompletedPair>]) -> List<CompletedPair> {
@@ -17,7 +17,7 @@ pub fn recent_pairs(by_day: [List<CompletedPair>]) -> List<CompletedPair> {
 pub data Score { won: Int, finished: Int }
 
 // A market day that's closed early is neither won nor lost.
-pub fn score_of(days: [Shift]) -> Score {
+pub fn score_of(days: [PlayedDay]) -> Score {
   claim result.finished
     == days.count(played => played.kind is :market and played.answers.size == 12)
   claim result.won == days.count(played => contest.outcome_of(played) == some(:won))

@@ -1,5 +1,5 @@
 // The steps of one cart's crossing, in order.
-import ./shift { Glimpse, Guess }
+import ./played_day { Glimpse, Guess }
 
 // An answer needs a Guess, which only the last stage has, so no estimate can skip the question.
 pub type Stage = arriving | covered | glimpsing | spinning | asking | estimating(Guess)

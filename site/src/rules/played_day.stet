@@ -1,4 +1,4 @@
-// A player's day at the bridge: which day was dealt, and what they've said so far.
+// A player's day at the bridge, over or under way: which day it is, and what they've said so far.
 import json { Json }
 
 import ./day { DayId, Kind, Turn, cart_count }
@@ -26,7 +26,7 @@ pub table Glimpse | label: Str | seconds: Int {
 
 pub Glimpse is Json
 
-pub type Shift {
+pub type PlayedDay {
   // Days that were saved before there were market days have no kind.
   pub readonly kind: Kind = :ordinary,
   pub readonly seed: u32,
@@ -36,32 +36,33 @@ pub type Shift {
 }
   claim @answers.size <= cart_count
 
-pub Shift is Json
+pub PlayedDay is Json
 
-pub fn Shift.new(id: DayId, glimpse: Glimpse) -> Shift {
-  Shift { kind: id.kind, seed: id.seed, glimpse }
+pub fn PlayedDay.new(id: DayId, glimpse: Glimpse) -> PlayedDay {
+  PlayedDay { kind: id.kind, seed: id.seed, glimpse }
 }
 
-pub fn Shift.id(self) -> DayId {
+pub fn PlayedDay.id(self) -> DayId {
   claim result.kind == @kind and result.seed == @seed
 
   DayId { kind: @kind, seed: @seed }
 }
 
 // The cart that's at the bridge, or none once the day is over.
-pub fn Shift.turn(self) -> Turn? {
+pub fn PlayedDay.turn(self) -> Turn? {
   claim (result is none) == (@is_closed or @answers.size == cart_count)
   claim if result is some(turn) { turn == @answers.size }
 
   if @is_closed { none } else { Turn.of(@answers.size) }
 }
 
-pub fn Shift.is_over(self) -> Bool { @turn() is none }
+pub fn PlayedDay.is_over(self) -> Bool { @turn() is none }
 
 // An answer names its cart, so one that's late or sent twice can't land on the next.
-pub fn Shift.answer(edit self, turn: Turn, answer: Answer) {
+pub fn PlayedDay.answer(edit self, turn: Turn, answer: Answer) {
   claim if (old self).turn() == turn {
-    identical(self, Shift { ..old self, answers: @answers }) and @answers == old @answers + [answer]
+    identical(self, PlayedDay { ..old self, answers: @answers })
+      and @answers == old @answers + [answer]
   } else {
     identical(self, old self)
   }
@@ -69,8 +70,8 @@ pub fn Shift.answer(edit self, turn: Turn, answer: Answer) {
   if @turn() == turn { @answers.push(answer) }
 }
 
-pub fn Shift.close(edit self) {
-  claim @is_over() and identical(self, Shift { ..old self, is_closed: @is_closed })
+pub fn PlayedDay.close(edit self) {
+  claim @is_over() and identical(self, PlayedDay { ..old self, is_closed: @is_closed })
   claim if (old self).is_over() { identical(self, old self) }
 
   if not @is_over() { @is_closed = true }
