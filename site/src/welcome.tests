@@ -4,7 +4,7 @@ import ./helpers {
   appraise, close_early, day_1_estimates, day_77_estimates, goods_shown, lift_tarp,
   market_77_worths, open_saved, saved_day,
 }
-import ./rules/load { Good, market_loads, ordinary_loads }
+import ./rules/load { Good, loads_for }
 
 with test_tabs
 
@@ -39,7 +39,7 @@ test "the first screen doesn't show day 0's first cart before its glimpse" {
 test "the goods on the first screen are those of no cart that can be dealt" {
   on_show = goods_shown(open_tab("/"))
   expect on_show.all(count => count > 0)
-  for dealt in ordinary_loads() + market_loads() {
+  for dealt in loads_for(:ordinary) + loads_for(:market) {
     expect Good.all.map(good => dealt.count(good)) != on_show
   }
 }

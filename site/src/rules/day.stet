@@ -5,7 +5,7 @@
 import json { Json }
 import random { Rng }
 
-import ./load { Load, market_loads, ordinary_loads }
+import ./load { Load, loads_for }
 import ./wheel { HighNumber, LowNumber }
 
 pub const pair_count = 6
@@ -57,12 +57,8 @@ pub type Traffic {
   claim @pairs.all_distinct(pair => pair.first.load.mix())
   // The high number comes first for just half of the pairs.
   claim 2 * @pairs.count(pair => pair.first.is_high()) == pair_count
-  claim every pair in @pairs { suits(pair.first.load, @kind) }
+  claim every pair in @pairs { pair.first.load.suits(@kind) }
   claim if @kind is :market { is_spread_out(@pairs.map(pair => pair.first.load.worth())) }
-
-spec fn suits(load: Load, kind: Kind) -> Bool {
-  if kind is :market { load.suits_market_day() } else { load.suits_ordinary_day() }
-}
 
 // The three dearest together are worth at least 120 more than the three cheapest.
 pub spec fn is_spread_out(worths: [Int]) -> Bool {
@@ -128,7 +124,7 @@ pub fn deal(kind: Kind, seed: u32) -> Traffic {
   // A market's generator is one that no ordinary day has, so neither day gives the other away.
   var rng = random.new(if kind is :market { -1 - Int(seed) } else { Int(seed) })
   loads = match kind {
-    :ordinary => rng.sample(ordinary_loads(), pair_count)
+    :ordinary => rng.sample(loads_for(:ordinary), pair_count)
     :market => pick_market_loads(edit rng)
   }
 
@@ -141,7 +137,7 @@ fn pick_market_loads(edit rng: Rng) -> List<Load> {
   claim every load in result { load.suits_market_day() }
   claim is_spread_out(result.map(load => load.worth()))
 
-  stock = market_loads()
+  stock = loads_for(:market)
   loop {
     loads = rng.sample(stock, pair_count)
     worths = loads.map(load => load.worth()).sorted()

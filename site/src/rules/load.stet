@@ -1,6 +1,8 @@
 // What a cart carries, and what that's worth.
 import random { Rng }
 
+import ./day { Kind }
+
 pub table Good | price: Int | singular: Str | plural: Str {
   cheese       | 3          | "cheese"      | "cheeses"
   goose        | 7          | "goose"       | "geese"
@@ -14,15 +16,9 @@ pub const place_count = 3 * shelf_size
 pub const least_worth = 60
 pub const greatest_worth = 140
 
-const least_ordinary_worth = 70
-const greatest_ordinary_worth = 130
-
 // With fewer goods than this, a player could count them at a glance and have nothing to estimate.
 const fewest_goods = 13
 const most_goods = 18
-
-// With more of one good than this, no rearrangement could change over half of the places.
-const most_of_a_kind = 15
 
 // The places on a cart's three shelves, from the top left. Some of them are empty.
 pub type Load { pub readonly places: List<Good?> }
@@ -63,6 +59,10 @@ pub spec fn Load.suits_market_day(self) -> Bool {
 }
 
 pub spec fn Load.suits_ordinary_day(self) -> Bool { @suits_market_day() and 70 <= @worth() <= 130 }
+
+pub spec fn Load.suits(self, kind: Kind) -> Bool {
+  if kind is :market { @suits_market_day() } else { @suits_ordinary_day() }
+}
 
 // Whether more than half of the places hold something different.
 pub fn Load.looks_unlike(self, other: Load) -> Bool {
@@ -136,29 +136,6 @@ proof fn count_grows(places: [Good?], good: Good, at: Int, end: Int) {
   if end > at + 1 { count_grows(places, good, at, end - 1) }
 }
 
-// A load with a shelf for each kind of good, or none if no ordinary day's cart would carry it.
-pub fn tidy_load(cheeses: Int, geese: Int, barrels: Int) -> Load? {
-  claim if result is some(load)
-      and 0 <= cheeses <= shelf_size
-      and 0 <= geese <= shelf_size
-      and 0 <= barrels <= shelf_size {
-    load.mix() == (cheeses, geese, barrels) and load.suits_ordinary_day()
-  }
-
-  places = shelf(:cheese, cheeses) + shelf(:goose, geese) + shelf(:barrel, barrels)
-  if not (fewest_goods <= cheeses + geese + barrels <= most_goods) { return none }
-  if not (least_ordinary_worth <= worth_of(places) <= greatest_ordinary_worth) { return none }
-  Load { places }
-}
-
-fn shelf(good: Good, count: Int) -> List<Good?> {
-  claim every other: Good {
-    result.count_of(some(other)) == if other == good { count.clamp(0, shelf_size) } else { 0 }
-  }
-
-  List.filled_by(shelf_size, at => if at < count { some(good) } else { none })
-}
-
 // A load that can be shown for as long as anyone likes, since it's too sparse for any day to deal.
 pub fn sample() -> Load {
   (cheese, goose, barrel) = (some(Good.cheese), some(Good.goose), some(Good.barrel))
@@ -171,18 +148,41 @@ pub fn sample() -> Load {
   }
 }
 
-// Each mix of goods that a cart may carry on an ordinary day.
-pub fn ordinary_loads() -> List<Load> {
-  claim result.all_distinct(load => load.mix())
-  claim every load in result { load.suits_ordinary_day() }
+// What the carts of one kind of day may carry.
+data Limits { fewest_of_a_good: Size, most_of_a_good: Size, least_worth: Int, greatest_worth: Int }
 
+fn limits_of(kind: Kind) -> Limits {
+  match kind {
+    // Each good fits a shelf, and none is missing or alone, so all three prices always matter.
+    :ordinary => Limits {
+      fewest_of_a_good: 2,
+      most_of_a_good: shelf_size,
+      least_worth: 70,
+      greatest_worth: 130,
+    }
+    // With more of one good than this, no rearrangement could change over half of the places.
+    :market => Limits { fewest_of_a_good: 0, most_of_a_good: 15, least_worth, greatest_worth }
+  }
+}
+
+// Each mix of goods that a cart may carry on this kind of day.
+//
+// A day picks its loads by their positions in this list, and shuffles each from the places that it
+// has here. Saved days and links hold only a kind and a seed, so any change to the limits, the
+// order or the layout would rewrite them all. day.tests notices one.
+pub fn loads_for(kind: Kind) -> List<Load> {
+  claim result.all_distinct(load => load.mix())
+  claim every load in result { load.suits(kind) }
+
+  limits = limits_of(kind)
+  (fewest, most) = (limits.fewest_of_a_good, limits.most_of_a_good)
   var loads = List<Load>()
-  for cheeses in 2..=shelf_size {
-    for geese in 2..=shelf_size {
-      for barrels in 2..=shelf_size {
+  for cheeses in fewest..=most {
+    for geese in fewest..=most {
+      for barrels in fewest..=most {
         invariant every load in loads { load.mix() < (cheeses, geese, barrels) }
 
-        if tidy_load(cheeses, geese, barrels) is some(load) { loads.push(load) }
+        if load_of(kind, cheeses, geese, barrels) is some(load) { loads.push(load) }
       }
     }
   }
@@ -190,41 +190,39 @@ pub fn ordinary_loads() -> List<Load> {
   loads
 }
 
-// A load with one kind of good after another, or none if no market day's cart would carry it.
-fn packed_load(cheeses: Size, geese: Size, barrels: Size) -> Load? {
-  claim if result is some(load) {
-    load.mix() == (cheeses, geese, barrels) and load.suits_market_day()
-  }
+// These goods before they're shuffled, or none if they're too few, too many, too cheap or too dear.
+fn load_of(kind: Kind, cheeses: Size, geese: Size, barrels: Size) -> Load? {
+  require max(cheeses, max(geese, barrels)) <= limits_of(kind).most_of_a_good
+  claim if result is some(load) { load.mix() == (cheeses, geese, barrels) and load.suits(kind) }
 
-  goods = cheeses + geese + barrels
+  if not (fewest_goods <= cheeses + geese + barrels <= most_goods) { return none }
+  limits = limits_of(kind)
   worth = cheeses * Good.cheese.price + geese * Good.goose.price + barrels * Good.barrel.price
-  if not (fewest_goods <= goods <= most_goods and least_worth <= worth <= greatest_worth) {
-    return none
+  if not (limits.least_worth <= worth <= limits.greatest_worth) { return none }
+
+  // An ordinary load has a shelf for each good. On a market day they follow one another.
+  (for_cheeses, for_geese) = if kind is :ordinary {
+    (shelf_size, shelf_size)
+  } else {
+    (cheeses, geese)
   }
 
-  Load {
-    places: List.filled(cheeses, some(Good.cheese))
-      + List.filled(geese, some(Good.goose))
-      + List.filled(barrels, some(Good.barrel))
-      + List<Good?>.filled(place_count - goods, none),
-  }
+  places = stretch(:cheese, cheeses, for_cheeses)
+    + stretch(:goose, geese, for_geese)
+    + stretch(:barrel, barrels, place_count - for_cheeses - for_geese)
+  prove places.count_of(some(Good.cheese)) == cheeses
+  prove places.count_of(some(Good.goose)) == geese
+  prove places.count_of(some(Good.barrel)) == barrels
+  Load { places }
 }
 
-// Each mix of goods that a cart may carry on a market day.
-pub fn market_loads() -> List<Load> {
-  claim result.all_distinct(load => load.mix())
-  claim every load in result { load.suits_market_day() }
-
-  var loads = List<Load>()
-  for cheeses in 0..=most_of_a_kind {
-    for geese in 0..=most_of_a_kind {
-      for barrels in 0..=most_of_a_kind {
-        invariant every load in loads { load.mix() < (cheeses, geese, barrels) }
-
-        if packed_load(cheeses, geese, barrels) is some(load) { loads.push(load) }
-      }
-    }
+// A run of places that has these goods at its start, and is empty after them.
+fn stretch(good: Good, count: Size, length: Size) -> List<Good?> {
+  require count <= length
+  claim result.size == length
+  claim every other: Good {
+    result.count_of(some(other)) == if other == good { count } else { 0 }
   }
 
-  loads
+  List.filled(count, some(good)) + List<Good?>.filled(length - count, none)
 }

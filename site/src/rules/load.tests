@@ -1,6 +1,8 @@
 import random
 
-fn sample_load() -> Load { tidy_load(6, 4, 3) else panic("a cart may carry this") }
+fn sample_load() -> Load {
+  load_of(:ordinary, 6, 4, 3) else panic("a cart may carry this")
+}
 
 test "a load is worth the prices of its goods" {
   load = sample_load()
@@ -9,14 +11,14 @@ test "a load is worth the prices of its goods" {
 }
 
 test "no cart carries a load that's too sparse, too full, too cheap or too dear" {
-  expect tidy_load(4, 4, 4) is none
-  expect tidy_load(7, 7, 5) is none
-  expect tidy_load(7, 3, 2) is none
-  expect tidy_load(2, 6, 7) is none
+  expect load_of(:ordinary, 4, 4, 4) is none
+  expect load_of(:ordinary, 7, 7, 5) is none
+  expect load_of(:ordinary, 7, 3, 2) is none
+  expect load_of(:ordinary, 2, 6, 7) is none
 }
 
 test "there are many mixes of goods, and no two are the same" {
-  loads = ordinary_loads()
+  loads = loads_for(:ordinary)
   expect loads.size > 50
   expect loads.all(load => loads.count(other => other.has_same_goods(load)) == 1)
 }
@@ -38,7 +40,7 @@ test "a rearranged load has the same goods in other places" (seed: u32) {
 
 test "sorting any rearrangement gives back the tidy load" (seed: u32) {
   var rng = random.new(seed)
-  tidy = rng.choice(ordinary_loads()) else panic("there are loads")
+  tidy = rng.choice(loads_for(:ordinary)) else panic("there are loads")
   moved = tidy.rearranged(edit rng)
   var sorted = List<Good?>.filled(place_count, none)
   for at, place in moved.places {
@@ -65,13 +67,13 @@ test "a market has every mix of 13 to 18 goods that's worth 60 to 140, if it can
     }
   }
 
-  expect market_loads().map(counts) == expected
+  expect loads_for(:market).map(counts) == expected
   expect expected.has([0, 15, 0]) and expected.has([15, 0, 3]) and expected.has([2, 0, 11])
 }
 
 test "every market load can be rearranged, and sorts with each good in a place of its own" {
   var rng = random.new(1)
-  for packed in market_loads() {
+  for packed in loads_for(:market) {
     moved = packed.rearranged(edit rng)
     var sorted = List<Good?>.filled(place_count, none)
     for at, place in moved.places {
