@@ -44,6 +44,18 @@ pub proof fn whole_day_is_even(traffic: Traffic, answers: [Answer]) {
   }
 }
 
+// A rise in a load's second estimate counts for the troll if the low number came first, and
+// otherwise against him.
+spec fn gain_from(rise: Int, pair: CompletedPair) -> Int {
+  if pair.high.turn < pair.low.turn { -rise } else { rise }
+}
+
+// So the same rise on every load cancels out if the pairs are even. Both proofs below rest on this.
+proof fn rises_add_up(pairs: [CompletedPair], rise: Int) {
+  claim pairs.sum(pair => gain_from(rise, pair))
+    == rise * (pairs.size - 2 * pairs.count(pair => pair.high.turn < pair.low.turn))
+}
+
 // The player gave one estimate all morning, and one all afternoon.
 pub spec fn only_drifts(answers: [Answer]) -> Bool {
   every turn, answer in answers {
@@ -63,18 +75,10 @@ pub proof fn drift_cancels(pairs: [CompletedPair], traffic: Traffic, answers: [A
       day.twin_is_found(traffic, pair.low.turn)
     }
 
-    gains_follow_order(pairs, answers[6].estimate - answers[0].estimate)
+    spec rise = answers[6].estimate - answers[0].estimate
+    prove every pair in pairs { pair.gain() == gain_from(rise, pair) }
+    rises_add_up(pairs, rise)
   }
-}
-
-// A rise at noon counts for the troll where the low number came first, and otherwise against him.
-proof fn gains_follow_order(pairs: [CompletedPair], rise: Int) {
-  require every pair in pairs {
-    pair.gain() == if pair.high.turn < pair.low.turn { -rise } else { rise }
-  }
-
-  claim pairs.sum(pair => pair.gain())
-    == rise * (pairs.size - 2 * pairs.count(pair => pair.high.turn < pair.low.turn))
 }
 
 // What "How he did it" promises: over a whole day, raising each load's second estimate by the same
@@ -90,11 +94,15 @@ pub proof fn equal_rise_gains_nothing(played: PlayedDay, raised: PlayedDay, rise
   claim ledger.total_gain(after) == ledger.total_gain(before)
 
   prove before.size == pair_count and after.size == pair_count
-  prove every at in 0..pair_count { after[at].gain() == gain_after(before[at], rise) } by {
+  prove every at in 0..pair_count {
+    after[at].gain() == before[at].gain() + gain_from(rise, before[at])
+  } by {
     pair_follows_rise(before[at], after[at], traffic, played.answers, raised.answers, rise)
   }
 
-  rises_add_up(before, after, rise)
+  prove after.sum(pair => pair.gain())
+    == before.sum(pair => pair.gain()) + before.sum(pair => gain_from(rise, pair))
+  rises_add_up(before, rise)
 }
 
 spec fn is_raised(traffic: Traffic, answers: [Answer], raised: [Answer], rise: Int) -> Bool {
@@ -102,10 +110,6 @@ spec fn is_raised(traffic: Traffic, answers: [Answer], raised: [Answer], rise: I
     raised[turn].estimate
       == answers[turn].estimate + if traffic.twin_of(turn) < turn { rise } else { 0 }
   }
-}
-
-spec fn gain_after(pair: CompletedPair, rise: Int) -> Int {
-  pair.gain() + if pair.high.turn < pair.low.turn { -rise } else { rise }
 }
 
 proof fn pair_follows_rise(
@@ -118,19 +122,9 @@ proof fn pair_follows_rise(
 ) {
   require is_raised(traffic, answers, raised, rise), before.first_turn() == after.first_turn()
   require ledger.is_true_pair(before, traffic, answers), ledger.is_true_pair(after, traffic, raised)
-  claim after.gain() == gain_after(before, rise)
+  claim after.gain() == before.gain() + gain_from(rise, before)
 
   day.twin_is_found(traffic, before.low.turn)
   day.twin_is_found(traffic, after.low.turn)
   prove before.low.turn == after.low.turn and before.high.turn == after.high.turn
-}
-
-proof fn rises_add_up(before: [CompletedPair], after: [CompletedPair], rise: Int) {
-  require before.size == after.size
-  require every at in 0..before.size { after[at].gain() == gain_after(before[at], rise) }
-  claim after.sum(pair => pair.gain())
-    == before.sum(pair => pair.gain())
-      + rise * (before.size - 2 * before.count(pair => pair.high.turn < pair.low.turn))
-
-  if before.size > 0 { rises_add_up(before[1..], after[1..], rise) }
 }
