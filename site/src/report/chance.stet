@@ -1,23 +1,27 @@
-// The troll's gain among all the totals that luck could have made.
+// The check for luck: the troll's gain among all the totals that luck could have made. A day's
+// ledger explains it and draws it. "All your days" comes below that, so it only gives the count.
 import ../rules/ledger { CompletedPair }
 import ../rules/luck { Odds }
-import ./verdict { signed }
+import ./figures { signed }
 
 const middle = 200
 const column_width = 14
 const columns_each_side = 13
 const floor = 104
 
-fn reading(gain: Int, odds: Odds) -> Str {
-  if gain <= 0 {
-    return "So there's no sign that he pulled you toward his numbers."
-  }
+type Span = one_day | recent_days
 
-  if odds.are_long() { return "So luck is a poor explanation." }
-  "That's not rare enough to rule luck out. More days would tell you more."
+// Both checks rule luck out in the same words, and otherwise differ on purpose. A day's check has
+// to agree with its headline, and can suggest more days. The recent one has no headline, and only
+// ever takes in five days.
+table reading(span: Span, has_gained: Bool, are_odds_long: Bool) -> Str {
+  :one_day     | false | _    => "So there's no sign that he pulled you toward his numbers."
+  _            | _     | true => "So luck is a poor explanation."
+  :one_day     | _     | _    => "That's not rare enough to rule luck out. More days would tell you more."
+  :recent_days | _     | _    => "That doesn't rule luck out."
 }
 
-pub view Chance(pairs: [CompletedPair]) {
+pub view DayChance(pairs: [CompletedPair]) {
   live gains = pairs.map(pair => pair.gain())
   live gain = ledger.total_gain(pairs)
   live odds = luck.odds_of(@gains)
@@ -27,10 +31,29 @@ pub view Chance(pairs: [CompletedPair]) {
     <Dots totals={luck.possible_totals(@gains)} actual={@gain}/>
     <p>
       "If his numbers did nothing, each pair's estimates could as easily have been swapped. Each dot is one way to do that, and "
-      <b>"{@odds.as_good} of the {@odds.ways}"</b>
-      " would leave him at least as well off. {reading(@gain, @odds)}"
+      <Count odds={@odds}/>
+      " {conclusion(:one_day, pairs, @odds)}"
     </p>
   </div>
+}
+
+pub view RecentChance(pairs: [CompletedPair]) {
+  live odds = luck.odds_of(pairs.map(pair => pair.gain()))
+
+  <p class="recent">
+    "Over your latest {pairs.size.with_noun("pair", "pairs")}, "
+    <Count odds={@odds}/>
+    " ways of swapping {conclusion(:recent_days, pairs, @odds)}"
+  </p>
+}
+
+view Count(odds: Odds) {
+  <b>"{odds.as_good.with_commas()} of the {odds.ways.with_commas()}"</b>
+}
+
+fn conclusion(span: Span, pairs: [CompletedPair], odds: Odds) -> Text {
+  has_gained = ledger.total_gain(pairs) > 0
+  "would leave him at least as well off. {reading(span, has_gained, odds.are_long())}"
 }
 
 // The column that a total falls in, counted from the middle, where `reach` is at the far end.

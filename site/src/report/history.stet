@@ -4,10 +4,10 @@ import extra/data_table
 
 import ../rules/contest
 import ../rules/ledger { CompletedPair }
-import ../rules/luck
 import ../rules/record { Score }
 import ../rules/played_day { PlayedDay }
-import ./verdict { coins, miss_text, pull_text, signed }
+import ./chance { RecentChance }
+import ./figures { coins, miss_text, pull_text, signed }
 
 data DayRow {
   number: Int,
@@ -74,7 +74,7 @@ pub view History(days: [PlayedDay], shown: Int, on.pick: Int) {
         <b>{pull_text(ledger.pull_percent(@all_pairs))}</b>
         "."
       </p>
-      <RecentLuck pairs={record.recent_pairs(@pairs_by_day)}/>
+      <RecentChance pairs={record.recent_pairs(@pairs_by_day)}/>
       if @score.finished > 0 { <MarketScore score={@score}/> }
       <data_table.Table table={@table} label="All your days" style.max-height="36rem">
         view cell(row, field) {
@@ -108,15 +108,4 @@ pub view History(days: [PlayedDay], shown: Int, on.pick: Int) {
 
 view MarketScore(score: Score) {
   <p class="score">"Market days won: " <b>"{score.won} of {score.finished}"</b> "."</p>
-}
-
-view RecentLuck(pairs: [CompletedPair]) {
-  live odds = luck.odds_of(pairs.map(pair => pair.gain()))
-
-  <p class="recent">
-    "Over your latest {pairs.size.with_noun("pair", "pairs")}, "
-    <b>"{@odds.as_good.with_commas()} of the {@odds.ways.with_commas()}"</b>
-    " ways of swapping would leave him at least as well off. "
-    if @odds.are_long() { "So luck is a poor explanation." } else { "That doesn't rule luck out." }
-  </p>
 }

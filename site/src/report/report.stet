@@ -7,7 +7,7 @@ import ../rules/ledger
 import ../rules/record
 import ../rules/played_day { PlayedDay }
 import ../used_link { UsedLink }
-import ./chance { Chance }
+import ./chance { DayChance }
 import ./history { History }
 import ./order { Order }
 import ./remove { RemoveDay }
@@ -58,7 +58,7 @@ view DayReport(played: PlayedDay) {
     </section>
     <section class="workings">
       <Order traffic={day.deal(played.kind, played.seed)} appraised={played.answers.size}/>
-      <Chance pairs={@pairs}/>
+      <DayChance pairs={@pairs}/>
     </section>
     <Anchoring/>
   }

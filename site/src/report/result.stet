@@ -1,6 +1,6 @@
 // The top of a market day's ledger: who won, and by what limits.
 import ../rules/contest { Outcome, greatest_miss, greatest_pull }
-import ./verdict { pull_text }
+import ./figures { pull_text }
 
 table announcement(outcome: Outcome) -> Str {
   :no_contest  => "No contest: you closed early."

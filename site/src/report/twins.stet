@@ -2,8 +2,8 @@
 import ../art/wagon { Wagon }
 import ../rules/ledger { Appraisal, CompletedPair }
 import ../rules/load { Good, Load }
+import ./figures { coins, signed }
 import ./tug { Tug }
-import ./verdict { coins, signed }
 
 pub view TwinsList(pairs: [CompletedPair]) {
   var is_sorted = false

@@ -2,19 +2,7 @@
 import ../art/troll { Mood, Troll }
 import ../rules/contest { Outcome }
 import ../rules/ledger { CompletedPair }
-
-pub fn coins(count: Int) -> Text { count.with_noun("coin", "coins") }
-
-pub fn signed(count: Int) -> Text {
-  if count > 0 { "+{count}" } else if count < 0 { "−{-count}" } else { "0" }
-}
-
-pub fn pull_text(pull: Int?) -> Text {
-  percent = pull else return "none"
-  if percent < 0 { "−{-percent}%" } else { "{percent}%" }
-}
-
-pub fn miss_text(miss: Int?) -> Text { miss.map(count => "{count}") else "none" }
+import ./figures { coins, miss_text, pull_text, signed }
 
 fn headline(gain: Int) -> Text {
   if gain > 0 {
