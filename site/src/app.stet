@@ -1,12 +1,15 @@
 import widgets/dialog
 
+import ./closing
 import ./crossing { Crossing }
 import ./game
+import ./report/remove
 import ./report/report { Report }
 import ./report/share { BrowserCopier, Copier }
 import ./rules/day { Turn, cart_count }
 import ./rules/diary { Diary }
 import ./rules/played_day { PlayedDay }
+import ./saving
 import ./welcome { Welcome }
 
 with Copier = BrowserCopier {}
@@ -16,17 +19,17 @@ claim before PlayedDay.close { dialog.confirm returned true }
 
 // Nor can a day be brought back, so removing one takes a yes too, to a question of its own.
 claim before Diary.remove { dialog.confirm returned true }
-claim never uses Diary.remove except [game.ask_to_remove]
+claim never uses Diary.remove except [remove.ask_to_remove]
 
 // The diary's claims only cover its methods, so nothing saves but the four steps that call them.
-claim never uses Storage.set except [game.begin, game.answer, game.close_early, game.ask_to_remove]
+claim never uses Storage.set except [saving.begin, saving.answer, saving.close, saving.remove]
 
 view Page() {
   <main class="light">
     match game.screen {
       :gate => {
         <Bar>
-          if not game.days.is_empty() {
+          if not saving.days.is_empty() {
             <button class="small" on.click={game.go_to_ledger()}>"Back to the ledger"</button>
           }
         </Bar>
@@ -35,21 +38,21 @@ view Page() {
       :bridge(today, turn) => {
         <Bar>
           <Progress turn={turn}/>
-          <button class="small" on.click={game.close_early(today.id())}>"Close early"</button>
+          <button class="small" on.click={closing.ask_to_close(today.id())}>"Close early"</button>
         </Bar>
         <Crossing
           key="{today.kind.name}-{today.seed}-{turn}"
           traffic={day.deal(today.kind, today.seed)}
           turn={turn}
           glimpse={today.glimpse}
-          is_interrupted={game.close_early.running}
-          on.answer={game.answer(today.id(), turn, value)}
+          is_interrupted={closing.ask_to_close.running}
+          on.answer={saving.answer(today.id(), turn, value)}
         />
       }
       :ledger => {
         <Bar><button class="small" on.click={game.go_to_gate()}>"New day"</button></Bar>
         // A tab that slept may hear at once of a day that's gone and one that's new.
-        <Report key={(game.days.size, game.days.last()?.id())} days={game.days}/>
+        <Report key={(saving.days.size, saving.days.last()?.id())} days={saving.days}/>
       }
     }
     <dialog.ConfirmDialog/>

@@ -2,22 +2,25 @@
 import ./art/scene { Scene }
 import ./game
 import ./prices { PriceBoard }
+import ./report/remove
 import ./rules/day { Cart, Kind, cart_count }
 import ./rules/load
 import ./rules/played_day { Glimpse }
+import ./rules/record
+import ./saving
 import ./used_link { UsedLink }
 
 pub view Welcome() {
+  // Market day is a rematch, for someone who has seen the trick. A link names its own kind.
+  live has_choice_of_day =
+    game.invitation is none and saving.days.any(played => record.has_pair(played))
+
   // Until the player picks, these follow the latest day, which another tab may remove.
   var picked_glimpse: Glimpse? = none
   var picked_kind: Kind? = none
-  live glimpse = @picked_glimpse else game.days.last()?.glimpse else Glimpse.look
-  live chosen = @picked_kind else game.days.last()?.kind else Kind.ordinary
-  live kind = if game.has_choice_of_day {
-    @chosen
-  } else {
-    game.invitation?.kind else Kind.ordinary
-  }
+  live glimpse = @picked_glimpse else saving.days.last()?.glimpse else Glimpse.look
+  live chosen = @picked_kind else saving.days.last()?.kind else Kind.ordinary
+  live kind = if @has_choice_of_day { @chosen } else { game.invitation?.kind else Kind.ordinary }
 
   <div class="booth outdoors">
     <Scene
@@ -31,7 +34,7 @@ pub view Welcome() {
     <div class="desk">
       <PriceBoard/>
       <div class="briefing">
-        if game.has_lost_diary {
+        if saving.has_lost_diary {
           <p class="alert warning" role="alert">
             "Your saved days couldn't be read. Opening the bridge starts a new diary, and the old one is set aside in this browser."
           </p>
@@ -47,7 +50,7 @@ pub view Welcome() {
             "Someone has sent you their {if invited.kind is :market { "market day" } else { "day" }}. You'll get the same carts and numbers."
           </p>
         }
-        if game.has_choice_of_day {
+        if @has_choice_of_day {
           <div class="row kinds">
             <div class="segmented" role="group" aria-label="Kind of day">
               for choice in Kind.all {
@@ -72,7 +75,7 @@ pub view Welcome() {
           </div>
           <button
             class="primary end"
-            autofocus={not game.days.is_empty() or game.has_removed_day}
+            autofocus={not saving.days.is_empty() or remove.has_removed_day}
             on.click={game.begin(@kind, @glimpse)}
           >
             "Open the bridge"

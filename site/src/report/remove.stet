@@ -1,6 +1,12 @@
 // The way to take a day that shouldn't count out of the diary.
+import widgets/dialog
+
 import ../game
 import ../rules/diary { Bookmark }
+import ../saving
+
+// Removing the only day takes away the button that had the focus, so the first screen takes it.
+pub var has_removed_day = false
 
 pub view RemoveDay(bookmark: Bookmark) {
   var is_asking = false
@@ -10,9 +16,23 @@ pub view RemoveDay(bookmark: Bookmark) {
   task ask {
     run while @is_asking
 
-    await game.ask_to_remove(bookmark)
+    await ask_to_remove(bookmark)
     @is_asking = false
   }
 
   <button class="ghost remove" on.click={@is_asking = true}>"Remove this day"</button>
+}
+
+pub fn ask_to_remove(bookmark: Bookmark) {
+  is_sure = await dialog.confirm(
+    "Remove this day?",
+    detail: "This can't be undone. The day will no longer count, and you can't work it again.",
+    accept: "Remove it",
+    decline: "Keep it",
+    is_destructive: true,
+  )
+  if not is_sure { return }
+  saving.remove(bookmark)
+  @has_removed_day = true
+  game.drop_used_link()
 }
