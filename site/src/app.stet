@@ -2,13 +2,14 @@ import widgets/dialog
 
 import ./closing
 import ./crossing { Crossing }
-import ./game
+import ./navigation
 import ./report/remove
 import ./report/report { Report }
 import ./report/share { BrowserCopier, Copier }
 import ./rules/day { Turn, cart_count }
 import ./rules/diary { Diary }
 import ./rules/played_day { PlayedDay }
+import ./rules/screen { edition_of }
 import ./saving
 import ./welcome { Welcome }
 
@@ -26,11 +27,11 @@ claim never uses Storage.set except [saving.begin, saving.answer, saving.close, 
 
 view Page() {
   <main class="light">
-    match game.screen {
+    match navigation.on_show {
       :gate => {
         <Bar>
           if not saving.days.is_empty() {
-            <button class="small" on.click={game.go_to_ledger()}>"Back to the ledger"</button>
+            <button class="small" on.click={navigation.go_to_ledger()}>"Back to the ledger"</button>
           }
         </Bar>
         <Welcome/>
@@ -49,10 +50,10 @@ view Page() {
           on.answer={saving.answer(today.id(), turn, value)}
         />
       }
-      :ledger => {
-        <Bar><button class="small" on.click={game.go_to_gate()}>"New day"</button></Bar>
-        // A tab that slept may hear at once of a day that's gone and one that's new.
-        <Report key={(saving.days.size, saving.days.last()?.id())} days={saving.days}/>
+      :ledger(at) => {
+        <Bar><button class="small" on.click={navigation.go_to_gate()}>"New day"</button></Bar>
+        // When a day comes or goes, the whole ledger starts afresh, and withdraws any question.
+        <Report key={edition_of(saving.diary)} days={saving.days} shown={at}/>
       }
     }
     <dialog.ConfirmDialog/>

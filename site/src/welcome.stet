@@ -1,6 +1,6 @@
 // The first screen. It gives nothing away about the twins.
 import ./art/scene { Scene }
-import ./game
+import ./navigation
 import ./prices { PriceBoard }
 import ./report/remove
 import ./rules/day { Cart, Kind, cart_count }
@@ -13,14 +13,17 @@ import ./used_link { UsedLink }
 pub view Welcome() {
   // Market day is a rematch, for someone who has seen the trick. A link names its own kind.
   live has_choice_of_day =
-    game.invitation is none and saving.days.any(played => record.has_pair(played))
+    navigation.link is not :invitation(_) and saving.days.any(played => record.has_pair(played))
 
   // Until the player picks, these follow the latest day, which another tab may remove.
   var picked_glimpse: Glimpse? = none
   var picked_kind: Kind? = none
   live glimpse = @picked_glimpse else saving.days.last()?.glimpse else Glimpse.look
   live chosen = @picked_kind else saving.days.last()?.kind else Kind.ordinary
-  live kind = if @has_choice_of_day { @chosen } else { game.invitation?.kind else Kind.ordinary }
+  live kind: Kind = match navigation.link {
+    :invitation(invited) => invited.kind
+    else => if @has_choice_of_day { @chosen } else { :ordinary }
+  }
 
   <div class="booth outdoors">
     <Scene
@@ -39,13 +42,13 @@ pub view Welcome() {
             "Your saved days couldn't be read. Opening the bridge starts a new diary, and the old one is set aside in this browser."
           </p>
         }
-        if game.has_used_link { <UsedLink is_at_gate={true}/> }
+        if navigation.link.is_used() { <UsedLink is_at_gate={true}/> }
         <p>
           <b>"You're the new appraiser at the toll bridge. "</b>
           "Glimpse {cart_count} carts and say what each is worth. The troll will shout a number from his wheel first. It means nothing. "
           <b>"Can you ignore it?"</b>
         </p>
-        if game.invitation is some(invited) {
+        if navigation.link is :invitation(invited) {
           <p class="invitation">
             "Someone has sent you their {if invited.kind is :market { "market day" } else { "day" }}. You'll get the same carts and numbers."
           </p>
@@ -76,7 +79,7 @@ pub view Welcome() {
           <button
             class="primary end"
             autofocus={not saving.days.is_empty() or remove.has_removed_day}
-            on.click={game.begin(@kind, @glimpse)}
+            on.click={navigation.open_bridge(@kind, @glimpse)}
           >
             "Open the bridge"
           </button>

@@ -1,7 +1,7 @@
 // The way to take a day that shouldn't count out of the diary.
 import widgets/dialog
 
-import ../game
+import ../navigation
 import ../rules/diary { Bookmark }
 import ../saving
 
@@ -34,5 +34,5 @@ pub fn ask_to_remove(bookmark: Bookmark) {
   if not is_sure { return }
   saving.remove(bookmark)
   @has_removed_day = true
-  game.drop_used_link()
+  navigation.drop_used_link()
 }

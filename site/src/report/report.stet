@@ -1,5 +1,5 @@
 // The ledger of a day that's over.
-import ../game
+import ../navigation
 import ../rules/contest
 import ../rules/day
 import ../rules/diary
@@ -16,25 +16,16 @@ import ./share { Share }
 import ./twins { TwinsList }
 import ./verdict { Verdict }
 
-// It opens at the link's day, or else at the latest of the days, of which there's at least one.
-pub view Report(days: [PlayedDay]) {
-  var picked = days.size - 1
-  live shown = game.linked_at else @picked
-
-  fn pick(at: Int) {
-    if at != @shown { game.drop_used_link() }
-    @picked = at
-  }
-
+pub view Report(days: [PlayedDay], shown: Int) {
   <article class="booth report">
-    if game.has_used_link { <section><UsedLink is_at_gate={false}/></section> }
-    <DayReport key={@shown} played={days[@shown]}/>
+    if navigation.link.is_used() { <section><UsedLink is_at_gate={false}/></section> }
+    <DayReport key={shown} played={days[shown]}/>
     <section class="next">
-      <button class="primary" on.click={game.go_to_gate()}>"Work another day"</button>
-      <Share key={@shown} id={days[@shown].id()} has_pair={record.has_pair(days[@shown])}/>
-      <RemoveDay key={@shown} bookmark={diary.bookmark_at(days, @shown)}/>
+      <button class="primary" on.click={navigation.go_to_gate()}>"Work another day"</button>
+      <Share key={shown} id={days[shown].id()} has_pair={record.has_pair(days[shown])}/>
+      <RemoveDay key={shown} bookmark={diary.bookmark_at(days, shown)}/>
     </section>
-    <History days={days} shown={@shown} on.pick={pick(value)}/>
+    <History days={days} shown={shown} on.pick={navigation.pick_day(value)}/>
   </article>
 }
 
