@@ -1,5 +1,8 @@
 @import "stet/look";
 
+/* This sheet has the page's frame, and what the views of several files share. Any other rule is in
+   the sheet beside its view. */
+
 @palette { color: #2f6f55; gray: warm }
 
 /* A query that makes text smaller is in px, so that larger text never sets it off. One that only
@@ -18,6 +21,7 @@
   --paper: #fbf3df;
   --rule: #dccba4;
   --wood: #3d2a22;
+  --drawing-ink: #6b5d4a;
   --gold: #f6c13d;
   --high: #b8432f;
   --low: #21688a;
@@ -121,48 +125,3 @@ button.primary {
 .report > section:not(:first-child) { border-top: 1px solid var(--rule) }
 .report > section > :is(h2, h3) { margin: 0 0 0.5rem; outline: none; font-size: 1.5rem }
 .report > section > p { max-width: 46rem; margin: 0 0 0.5rem }
-
-.workings {
-  display: grid;
-  grid-template-columns: repeat(auto-fit, minmax(min(20rem, 100%), 1fr));
-  gap: 1.5rem 3rem;
-}
-
-.workings h3 { margin: 0 0 0.5rem; font-size: 1.5rem }
-.workings svg { display: block; width: 100%; max-width: 32rem }
-.workings p { margin: 0.75rem 0 0 }
-
-.report > section > .left-out { margin: 1rem 0 0; font-style: italic }
-
-.history > div { max-width: 46rem }
-
-/* The table's own widths would be in pixels, and wouldn't grow with the text. */
-.history table { min-width: 0 }
-.history th:nth-child(1) { width: 12rem }
-.history th:nth-child(2) { width: 6.5rem }
-.history th:is(:nth-child(3), :nth-child(4)) { width: 5.25rem }
-.history th:nth-child(5) { width: 8.75rem }
-
-/* A card has no room for its column of labels, so each figure goes under its own. */
-@media (max-width: 19em) {
-  .history td:not(:first-child) { padding-inline-start: 0 }
-  .history td::before { position: static; float: none; width: auto; margin-inline: 0 }
-}
-
-.history label { flex-wrap: wrap }
-.history select { flex: auto; height: auto; white-space: normal }
-
-/* A day's number is a name, and may have a note after it. */
-.history :is(th, td):first-child { text-align: start }
-
-.history :is(table, thead, tr, th, td), .history > div { --row-background: var(--paper); background: var(--paper) }
-
-.history [aria-current="true"] { font-weight: bold; text-decoration: none }
-
-.next { display: flex; flex-wrap: wrap; align-items: center; gap: 0.75rem; overflow-wrap: anywhere }
-.next button { min-height: 3rem; padding-block: 0.4rem; font-size: 1.1rem }
-.next .remove { color: var(--muted-foreground); font-size: 1rem }
-
-@media (max-width: 40em) {
-  .next button { width: 100% }
-}

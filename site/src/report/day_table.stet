@@ -68,7 +68,7 @@ pub view DayTable(
     is_paged: false,
   )
 
-  <data_table.Table table={@table} label="All your days" style.max-height="36rem">
+  <data_table.Table table={@table} label="All your days" class="days" style.max-height="36rem">
     view cell(row, field) {
       column = Column.from_name(field) else panic("the table has no other columns")
       match column {

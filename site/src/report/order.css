@@ -6,6 +6,6 @@ rect { fill: var(--low) }
 
 .missed { opacity: 0.25 }
 
-text { fill: #6b5d4a; font-size: 13px; text-anchor: middle }
+text { fill: var(--drawing-ink); font-size: 13px; text-anchor: middle }
 
 .number { fill: white; font-weight: bold }

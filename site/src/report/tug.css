@@ -2,9 +2,9 @@
 
 .track { stroke: var(--rule); stroke-width: 1.5 }
 
-.worth { stroke: #6b5d4a; stroke-dasharray: 3 3 }
+.worth { stroke: var(--drawing-ink); stroke-dasharray: 3 3 }
 
-text { fill: #6b5d4a; font-size: 13px }
+text { fill: var(--drawing-ink); font-size: 13px }
 
 .middle { text-anchor: middle }
 .before { text-anchor: end }
