@@ -7,6 +7,19 @@ import ../helpers {
 
 with test_tabs
 
+test "the example in README.md runs as shown" {
+  tab = open_tab("/")
+  work(tab, "day=77", day_77_estimates)
+  expect headline(tab) == day_77_headline and totals(tab) == ["590", "718", "666", "18%", "11"]
+  expect tab.texts(css(".order .number")).join(" ") == "44 169 174 142 58 52 31 37 163 148 156 26"
+  expect tab.texts(css(".twins:first-child figcaption span")) == [
+    "Cart 1: he shouted 44",
+    "You said more, then 100",
+    "Cart 9: he shouted 163",
+    "You said more, then 125",
+  ]
+}
+
 test "closing early counts only the completed pairs" {
   tab = start_day_1()
   appraise(tab, day_1_estimates[..8])
