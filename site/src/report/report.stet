@@ -4,8 +4,8 @@ import ../rules/contest
 import ../rules/day
 import ../rules/diary
 import ../rules/ledger
-import ../rules/record
 import ../rules/played_day { PlayedDay }
+import ../rules/record
 import ../used_link { UsedLink }
 import ./chance { DayChance }
 import ./history { History }

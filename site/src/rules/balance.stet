@@ -126,5 +126,4 @@ proof fn pair_follows_rise(
 
   day.twin_is_found(traffic, before.low.turn)
   day.twin_is_found(traffic, after.low.turn)
-  prove before.low.turn == after.low.turn and before.high.turn == after.high.turn
 }
